@@ -1,0 +1,28 @@
+// The things that a map shows.
+import ./geometry { Shape }
+
+// An essential feature is never dropped. Map files hold a kind's position, so add new ones last.
+pub table Kind | is_essential: Bool {
+  sea          | false
+  forest       | false
+  lake         | false
+  river        | false
+  trail        | false
+  road         | false
+  sight        | false
+  hazard       | true
+  shelter      | true
+}
+
+// A number is kept as it was written, so that nothing rounds it.
+pub type Value = text(Text) | number(Text) | flag(Bool)
+pub data Property { key: Text, value: Value }
+pub type Id = Int where it >= 0
+
+pub data Feature {
+  id: Id,
+  kind: Kind,
+  importance: Int,  // Higher is more important.
+  properties: List<Property> = [],
+  shape: Shape,
+}
