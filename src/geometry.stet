@@ -15,3 +15,6 @@ pub type Ring = List<Point> where it.size >= 1
 
 // A place is filled if it's inside an odd number of the rings, so a ring within another is a hole.
 pub data Shape { rings: List<Ring> = [], strokes: List<Stroke> = [] }
+
+// The stroke that goes once around a ring.
+pub fn outline(ring: Ring) -> Stroke { ring + [ring[0]] }
