@@ -10,3 +10,10 @@ pub fn points(pairs: [(Coordinate, Coordinate)]) -> List<Point> {
 }
 
 pub fn near_points(pairs: NearPairs) -> List<Point> { pairs.map(((x, y)) => Point { x, y }) }
+
+pub fn distance_to_segment(point: Point, a: Point, b: Point) -> F64 {
+  (dx, dy) = (F64(b.x - a.x), F64(b.y - a.y))
+  (x, y) = (F64(point.x - a.x), F64(point.y - a.y))
+  share = if a == b { 0.0 } else { ((x * dx + y * dy) / (dx * dx + dy * dy)).clamp(0.0, 1.0) }
+  ((x - share * dx).powi(2) + (y - share * dy).powi(2)).sqrt()
+}

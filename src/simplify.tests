@@ -1,4 +1,4 @@
-import ./samples { NearPairs, near_points }
+import ./samples { NearPairs, distance_to_segment, near_points }
 
 fn simplified(
   pairs: [(geometry.Coordinate, geometry.Coordinate)],
@@ -30,13 +30,6 @@ test "a ring loses its repeated end, and a tiny one becomes one point" {
 test "a long zigzag doesn't take quadratic time" {
   zigzag = List.filled_by(20_000, at => Point { x: at * 10, y: at % 2 * 100 })
   expect simplify_stroke(zigzag, 0, 1) == zigzag
-}
-
-fn distance_to_segment(point: Point, a: Point, b: Point) -> F64 {
-  (dx, dy) = (F64(b.x - a.x), F64(b.y - a.y))
-  (x, y) = (F64(point.x - a.x), F64(point.y - a.y))
-  share = if a == b { 0.0 } else { ((x * dx + y * dy) / (dx * dx + dy * dy)).clamp(0.0, 1.0) }
-  ((x - share * dx).powi(2) + (y - share * dy).powi(2)).sqrt()
 }
 
 fn check_close(stroke: Stroke, tolerance: Tolerance) {

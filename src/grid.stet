@@ -1,0 +1,12 @@
+// The tiles of one zoom level. Tile 0/0 has its north-west corner at the origin.
+import ./geometry { Point, max_coordinate }
+
+pub type TileSize = Int where 1 <= it <= max_coordinate
+
+// Which tile. A tile includes all four of its edges, and shares them with its neighbours.
+pub data Cell { column: Int, row: Int }
+
+// Measures a point from the tile's north-west corner.
+pub fn Cell.local(self, point: Point, size: TileSize) -> Point {
+  Point { x: point.x - @column * size, y: point.y - @row * size }
+}
