@@ -10,3 +10,8 @@ pub data Cell { column: Int, row: Int }
 pub fn Cell.local(self, point: Point, size: TileSize) -> Point {
   Point { x: point.x - @column * size, y: point.y - @row * size }
 }
+
+// Whether two points, measured from a tile's corner, are on the same edge of it.
+pub fn is_along_border(a: Point, b: Point, size: TileSize) -> Bool {
+  (a.x == b.x and (a.x == 0 or a.x == size)) or (a.y == b.y and (a.y == 0 or a.y == size))
+}

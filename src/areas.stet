@@ -1,0 +1,90 @@
+// Cuts filled areas into tiles.
+import ./bands { Axis }
+import ./geometry { Point, Ring }
+import ./grid { Cell, TileSize }
+
+// Clips rings to each band that they reach. A ring comes back into a band through the edge that it
+// left by, so joining its sections in order closes each gap along that edge.
+fn clip_to_bands(rings: [Ring], axis: Axis, size: TileSize) -> Map<Int, List<Ring>> {
+  var by_band = Map<Int, List<Ring>>()
+  for ring in rings {
+    var clipped = Map<Int, List<Point>>()
+    for section in bands.slice(geometry.outline(ring), axis, size) {
+      clipped.get_or_insert(section.band, []).extend(section.points)
+    }
+
+    for band, points in clipped {
+      if corners(points) is some(tidy) { by_band.get_or_insert(band, []).push(tidy) }
+    }
+  }
+
+  by_band
+}
+
+fn are_in_line(a: Point, b: Point, c: Point) -> Bool {
+  (b.x - a.x) * (c.y - a.y) == (b.y - a.y) * (c.x - a.x)
+}
+
+// Removes repeats, spikes and points along a side. Returns none if no ring is left.
+fn corners(points: [Point]) -> Ring? {
+  var kept = List<Point>()
+  for point in points {
+    while kept.size >= 2 and are_in_line(kept[kept.size - 2], kept[kept.size - 1], point) {
+      kept.truncate(kept.size - 1)
+    }
+
+    if kept.last() != point { kept.push(point) }
+  }
+
+  // The same again, where the end joins the start.
+  var first = 0, last = kept.size - 1
+  while last - first >= 2 {
+    if are_in_line(kept[last - 1], kept[last], kept[first]) {
+      last -= 1
+    } else if are_in_line(kept[last], kept[first], kept[first + 1]) {
+      first += 1
+    } else {
+      return copy kept[first..last + 1]
+    }
+  }
+
+  none
+}
+
+fn follows_border(ring: Ring, size: TileSize) -> Bool {
+  every at in 0..ring.size {
+    grid.is_along_border(ring[at], ring[(at + 1) % ring.size], size)
+  }
+}
+
+fn whole_tile(size: TileSize) -> Ring {
+  [
+    Point { x: 0, y: 0 },
+    Point { x: size, y: 0 },
+    Point { x: size, y: size },
+    Point { x: 0, y: size },
+  ]
+}
+
+// Writes a covered tile in one way, wherever its ring starts and whichever way it turns, so that
+// tiles of open sea are identical. A ring that follows the border has four corners for each lap,
+// and two laps cancel, as they do inside a large island.
+fn normalize(take rings: List<Ring>, size: TileSize) -> List<Ring> {
+  laps = rings.sum(ring => if follows_border(ring, size) { ring.size / 4 } else { 0 })
+  rings.retain(ring => not follows_border(ring, size))
+  if laps % 2 == 1 { rings.insert(0, whole_tile(size)) }
+  rings
+}
+
+// Visits each tile that the area fills any of, with rings that are measured from its corner.
+pub fn cut(rings: [Ring], size: TileSize, visit: fn(Cell, List<Ring>)) {
+  for row, strip in clip_to_bands(rings, :y, size) {
+    by_column = clip_to_bands(strip, :x, size)
+    for column in by_column.keys().sorted() {
+      cell = Cell { column, row }
+      local: List<Ring> = by_column[column].map(ring => ring.map(point => cell.local(point, size)))
+      fill = normalize(local, size)
+      if not fill.is_empty() { visit(cell, fill) }
+    }
+  }
+}

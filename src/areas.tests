@@ -1,0 +1,63 @@
+import ./samples { NearPairs, distance_to_segment, near_points, points }
+
+fn tiles_of(rings: [Ring], size: TileSize) -> Map<Cell, List<Ring>> {
+  var tiles = Map<Cell, List<Ring>>()
+  cut(rings, size, (cell, fill) => tiles[cell] = fill)
+  tiles
+}
+
+test "a lake across an edge is closed along that edge in both tiles" {
+  tiles = tiles_of([points([(6, 2), (14, 2), (6, 6)])], 10)
+  expect tiles.size == 2
+  expect tiles[Cell { column: 0, row: 0 }] == [points([(6, 2), (10, 2), (10, 4), (6, 6)])]
+  expect tiles[Cell { column: 1, row: 0 }] == [points([(0, 2), (4, 2), (0, 4)])]
+}
+
+test "every covered tile has the same ring, and a tile that's only touched has none" {
+  sea = points([(-10, -10), (20, -10), (20, 20), (-10, 20)])
+  tiles = tiles_of([each(sea, sea.reversed())], 10)
+  expect tiles.size == 9
+  expect tiles.values().all(fill => fill == [whole_tile(10)])
+}
+
+test "a tile inside an island or a bay has no sea" {
+  sea = points([(0, 0), (30, 0), (30, 30), (0, 30)])
+  island = points([(8, 8), (22, 8), (22, 22), (8, 22)])
+  bay = points([(0, 0), (30, 0), (30, 8), (8, 8), (8, 22), (30, 22), (30, 30), (0, 30)])
+  expect not tiles_of([sea, island], 10).has(Cell { column: 1, row: 1 })
+  expect not tiles_of([bay], 10).has(Cell { column: 1, row: 1 })
+}
+
+fn sides(rings: [Ring]) -> List<(Point, Point)> {
+  rings.flat_map(ring => List.filled_by(ring.size, at => (ring[at], ring[(at + 1) % ring.size])))
+}
+
+// Casts a ray to the east, from a place just south-east of the point.
+fn is_filled(rings: [Ring], point: Point) -> Bool {
+  (x, y) = (F64(point.x) + 0.01, F64(point.y) + 0.0037)
+  crossed = sides(rings).count(((a, b)) => {
+    (F64(a.y) < y) != (F64(b.y) < y)
+      and x < F64(a.x) + (y - F64(a.y)) * F64(b.x - a.x) / F64(b.y - a.y)
+  })
+
+  crossed % 2 == 1
+}
+
+test "away from its shore, an area fills the same places after it's cut" (
+  outer: NearPairs,
+  inner: NearPairs,
+) {
+  size = each(2, 7)
+  rings: List<Ring> = [near_points(outer), near_points(inner)]
+  shore = sides(rings)
+  tiles = tiles_of(rings, size)
+  for x in -21..=21 by 3 {
+    for y in -21..=21 by 3 {
+      point = Point { x, y }
+      if shore.any(((a, b)) => distance_to_segment(point, a, b) < 1.0) { continue }
+      cell = Cell { column: x.floor_div(size), row: y.floor_div(size) }
+      is_filled_in_tile = tiles.get(cell) is some(fill) and is_filled(fill, cell.local(point, size))
+      expect is_filled_in_tile == is_filled(rings, point)
+    }
+  }
+}
