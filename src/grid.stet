@@ -6,6 +6,21 @@ pub type TileSize = Int where 1 <= it <= max_coordinate
 // Which tile. A tile includes all four of its edges, and shares them with its neighbours.
 pub data Cell { column: Int, row: Int }
 
+// Tiles that are side by side in a row, including the last.
+pub data Run { row: Int, first_column: Int, last_column: Int }
+
+pub fn Run.of(cell: Cell) -> Run {
+  Run { row: cell.row, first_column: cell.column, last_column: cell.column }
+}
+
+pub fn Run.has(self, cell: Cell) -> Bool {
+  cell.row == @row and @first_column <= cell.column <= @last_column
+}
+
+pub fn Run.is_followed_by(self, cell: Cell) -> Bool {
+  cell.row == @row and cell.column == @last_column + 1
+}
+
 // Measures a point from the tile's north-west corner.
 pub fn Cell.local(self, point: Point, size: TileSize) -> Point {
   Point { x: point.x - @column * size, y: point.y - @row * size }

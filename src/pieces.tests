@@ -1,0 +1,61 @@
+import ./features { Kind }
+import ./samples { NearPairs, near_points, points }
+
+fn area(kind: Kind, ring: Ring) -> Feature {
+  Feature { id: 1, kind, importance: 0, shape: Shape { rings: [ring] } }
+}
+
+test "open sea is one piece for each row" {
+  sea = area(:sea, points([(0, 0), (1000, 0), (1000, 20), (0, 20)]))
+  expect cut(sea, 0, 1, 10).map(piece => piece.run) == [
+    Run { row: 0, first_column: 0, last_column: 99 },
+    Run { row: 1, first_column: 0, last_column: 99 },
+  ]
+}
+
+test "an area that's too small for the zoom becomes a dot" {
+  pond = area(each(:lake, :hazard), points([(65, 33), (70, 33), (70, 38)]))
+  expect cut(pond, 4, 1, 10).map(piece => piece.shape) == [Shape { strokes: [points([(4, 2)])] }]
+}
+
+test "a hazard that can be filled doesn't store its outline twice" {
+  ring = points([(1, 1), (8, 1), (8, 8)])
+  expect cut(area(:hazard, ring), 0, 1, 10).map(piece => piece.shape) == [Shape { rings: [ring] }]
+}
+
+test "a hazard's thin arm still shows in the next tile" {
+  hazard = area(:hazard, points([(4, 4), (20, 4), (20, 12), (60, 13), (20, 14), (20, 24), (4, 24)]))
+  pieces = cut(hazard, 2, 50, 10)
+  expect pieces.size == 2
+  expect pieces[0].shape.strokes.any(stroke => stroke.has(geometry.Point { x: 10, y: 3 }))
+  expect pieces[1] == Piece {
+    run: Run.of(Cell { column: 1, row: 0 }),
+    shape: Shape { strokes: [points([(0, 3), (5, 3), (0, 3)])] },
+  }
+}
+
+test "a hazard is in a tile at each of its corners, at any zoom and tolerance" (pairs: NearPairs) {
+  halvings = each(0, 1, 3, 30)
+  corners = near_points(pairs)
+  pieces = cut(area(:hazard, corners), halvings, 100, 4)
+  for corner in corners {
+    (x, y) = (corner.x.floor_div(1 << halvings), corner.y.floor_div(1 << halvings))
+    expect pieces.any(piece => {
+      piece.run.first_column * 4 <= x <= piece.run.last_column * 4 + 4
+        and piece.run.row * 4 <= y <= piece.run.row * 4 + 4
+    })
+  }
+}
+
+test "any area is in some tile, and in no tile twice" (kind: Kind, pairs: NearPairs) {
+  var seen = Set<Cell>()
+  for piece in cut(area(kind, near_points(pairs)), each(0, 2), each(0, 3), 4) {
+    for column in piece.run.first_column..=piece.run.last_column {
+      cell = Cell { column, row: piece.run.row }
+      expect not seen.has(cell)
+      seen.add(cell)
+    }
+  }
+
+  expect not seen.is_empty()
+}
