@@ -48,11 +48,12 @@ test "a tile that's cut short, runs on or draws outside itself is refused" {
   expect decode(bytes, 3) fails Damaged {}
 }
 
-test "no changed byte crashes the decoder" {
+test "a tile with a changed byte is refused, or is another valid tile" {
   var bytes = encode([road])
   at = each(0..bytes.size)
   for byte in 0..256 {
     bytes[at] = u8(byte)
-    _ = decode(bytes, 10) catch Damaged {} { continue }
+    found = decode(bytes, 10) catch Damaged {} { continue }
+    expect decode(encode(found.contents), 10).contents == found.contents
   }
 }
