@@ -2,6 +2,26 @@
 
 A *number* is unsigned LEB128, and a *signed* number is zigzag-coded first (0, -1, 1, -2 become 0, 1, 2, 3). A *text* is a number of bytes, and then that much UTF-8. A *list* is a count, and then that many items.
 
+The file has a header, the index, and a body. To show a tile, read the first two and one block of the body.
+
+## The header
+
+The 8 bytes `TOURMAP1`, the index's size in 8 bytes, and its CRC-32 in 4. Both are little-endian.
+
+## The index
+
+A *block* is three numbers: an offset in the body, a size, and the CRC-32 of those bytes.
+
+1. Four numbers: the deepest zoom, the tile size, the tolerance and the size limit.
+2. A list of blocks, one for each stored tile. No two hold the same bytes.
+3. The block of the omissions.
+4. A list of entries, in order of zoom, row and column. Each has a zoom (a number), a row, a first column and a last column (all signed), and the position of the stored tile that all of those columns show (a number). A tile with no entry is blank.
+
+## The omissions
+
+1. A list of the features that were dropped from any tile, each with its id, kind and importance as in a tile, and its name (a text, which may be empty).
+2. A list of the entries that lost features, each with its position in the index (a number), and a list of ids.
+
 ## A tile
 
 1. The pool: a list of texts, with no repeats. Each begins with a letter for its type: `s` and a string, `n` and a number as JSON writes it, `t` for true, or `f` for false.

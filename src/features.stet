@@ -26,3 +26,12 @@ pub data Feature {
   properties: List<Property> = [],
   shape: Shape,
 }
+
+// Enough to tell a person which feature is meant. The name is empty if it has none.
+pub data Label { id: Id, kind: Kind, importance: Int, name: Text }
+
+pub fn Feature.label(self) -> Label {
+  named = @properties.first_where(property => property.key == "name")
+  name: Str = if named?.value is some(:text(text) | :number(text)) { text } else { "" }
+  Label { id: @id, kind: @kind, importance: @importance, name }
+}

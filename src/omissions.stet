@@ -1,0 +1,67 @@
+// The record of what was dropped from each tile, which is kept in the map file.
+import ./features { Feature, Id, Label }
+import ./wire { Damaged, Reader }
+
+// A feature is often dropped from many tiles, so its label is kept once.
+pub type Omissions { labels: Map<Id, Label>, ids_by_entry: Map<Int, List<Id>> }
+
+pub fn Omissions.new() -> Omissions { Omissions { labels: Map(), ids_by_entry: Map() } }
+
+// `entry` is a position in the index.
+pub fn Omissions.add(edit self, entry: Size, feature: Feature) {
+  if not @labels.has(feature.id) { @labels[feature.id] = feature.label() }
+  @ids_by_entry.get_or_insert(entry, []).push(feature.id)
+}
+
+pub fn Omissions.dropped_from(self, entry: Size) -> List<Label> {
+  ids = @ids_by_entry.get(entry) else return []
+  ids.map(id => @labels[id])
+}
+
+// How many features were dropped from at least one tile.
+pub fn Omissions.feature_count(self) -> Size { @labels.size }
+
+pub fn Omissions.encode(self) -> List<u8> {
+  var out = List<u8>()
+  wire.put_number(edit out, @labels.size)
+  for id, label in @labels {
+    wire.put_number(edit out, id)
+    wire.put_kind(edit out, label.kind)
+    wire.put_signed(edit out, label.importance)
+    wire.put_bytes(edit out, label.name)
+  }
+
+  wire.put_number(edit out, @ids_by_entry.size)
+  for entry, ids in @ids_by_entry {
+    wire.put_number(edit out, entry)
+    wire.put_number(edit out, ids.size)
+    for id in ids { wire.put_number(edit out, id) }
+  }
+
+  out
+}
+
+fn read_label(edit reader: Reader) -> Label {
+  Label {
+    id: reader.number(),
+    kind: reader.kind(),
+    importance: reader.signed(),
+    name: reader.text(),
+  }
+}
+
+pub fn decode(bytes: [u8]) -> Omissions {
+  wire.read_all(bytes, reader => {
+    var found = Omissions.new()
+    for label in reader.list(read_label) { found.labels[label.id] = label }
+
+    for _ in 0..reader.number() {
+      entry = reader.number()
+      ids: List<Id> = reader.list(item => item.number())
+      if not ids.all(id => found.labels.has(id)) { fail Damaged {} }
+      found.ids_by_entry[entry] = ids
+    }
+
+    found
+  })
+}
