@@ -27,6 +27,11 @@ pub data Feature {
   shape: Shape,
 }
 
+// The fields are listed so that the old shape, which may be a whole coastline, isn't copied.
+pub fn Feature.with_shape(self, take shape: Shape) -> Feature {
+  Feature { id: @id, kind: @kind, importance: @importance, properties: @properties, shape }
+}
+
 // Enough to tell a person which feature is meant. The name is empty if it has none.
 pub data Label { id: Id, kind: Kind, importance: Int, name: Text }
 

@@ -1,0 +1,135 @@
+// These check the rules on whole maps, as they read back from the file.
+import io
+import system { FakeDisk }
+import ./features { Kind, Label }
+import ./geometry { Point, Shape }
+import ./grid { Cell }
+import ./samples { Near, near_points }
+import ./thinning { SizeLimit }
+import ./tile
+
+with Fs, Disk, FileInfo, FileControl = FakeDisk.new()
+
+const size = 7
+const max_zoom = 2
+const no_limit = Int.max_value()
+
+type FewPairs = List<(Near, Near)> where 1 <= it.size <= 6
+type Importance = Int where 0 <= it <= 3
+data Drawn { kind: Kind, importance: Importance, is_area: Bool, pairs: FewPairs }
+type Scene = List<Drawn> where it.size <= 8
+
+fn features_of(scene: Scene) -> List<Feature> {
+  List.filled_by(scene.size, id => {
+    drawn = scene[id]
+    points = near_points(drawn.pairs)
+    shape = if drawn.is_area { Shape { rings: [points] } } else { Shape { strokes: [points] } }
+    Feature { id, kind: drawn.kind, importance: drawn.importance, shape }
+  })
+}
+
+data Found { contents: List<Feature>, dropped: List<Label>, stored: Size, is_oversized: Bool }
+
+fn read_back(sources: [Feature], limit: SizeLimit) -> Map<(Int, Cell), Found> {
+  settings = Settings { max_zoom, tile_size: size, tolerance: 1, limit }
+  io.save("map", build_map(sources, settings).bytes)
+  map = archive.open("map")
+  omitted = map.read_omissions()
+  var tiles = Map<(Int, Cell), Found>()
+  for at, entry in map.index.entries {
+    for column in entry.run.first_column..=entry.run.last_column {
+      place = (Int(entry.zoom), Cell { column, row: entry.run.row })
+      expect not tiles.has(place)
+      tiles[place] = Found {
+        contents: map.read_tile(entry).contents,
+        dropped: omitted.dropped_from(at),
+        stored: entry.stored,
+        is_oversized: map.index.is_oversized(entry),
+      }
+    }
+  }
+
+  tiles
+}
+
+fn at_zoom(point: Point, zoom: Int) -> (Int, Int) {
+  scale = 1 << (max_zoom - zoom)
+  (point.x.floor_div(scale), point.y.floor_div(scale))
+}
+
+test "a road has no loose ends but its own two" (pairs: FewPairs) {
+  road = near_points(pairs)
+  tiles = read_back(
+    [Feature { id: 0, kind: :road, importance: 0, shape: Shape { strokes: [road] } }],
+    no_limit,
+  )
+  var ends = Map<(Int, (Int, Int)), Int>()
+  for zoom in 0..=max_zoom {
+    for point in [road[0], road[road.size - 1]] { ends.increment((zoom, at_zoom(point, zoom))) }
+  }
+
+  for (zoom, cell), found in tiles {
+    for stroke in found.contents[0].shape.strokes {
+      for point in [stroke[0], stroke[stroke.size - 1]] {
+        ends.increment((zoom, (cell.column * size + point.x, cell.row * size + point.y)))
+      }
+    }
+  }
+
+  expect ends.values().all(count => count % 2 == 0)
+}
+
+test "at the tightest limit, shelters and hazards are in place at every zoom" (scene: Scene) {
+  tiles = read_back(features_of(scene), 2)
+  for id, drawn in scene {
+    if drawn.kind is not :shelter | :hazard { continue }
+    for zoom in 0..=max_zoom {
+      for point in near_points(drawn.pairs) {
+        (x, y) = at_zoom(point, zoom)
+        expect tiles.any(((tile_zoom, cell), found) => {
+          tile_zoom == zoom
+            and 0 <= x - cell.column * size <= size
+            and 0 <= y - cell.row * size <= size
+            and found.contents.any(feature => feature.id == id)
+        })
+      }
+    }
+  }
+}
+
+test "a tile fits or is flagged, and lists just what it lacks" (scene: Scene) {
+  limit = each(20, 60)
+  whole = read_back(features_of(scene), no_limit)
+  thinned = read_back(features_of(scene), limit)
+  expect thinned.keys() == whole.keys()
+  for place, found in thinned {
+    expect found.is_oversized == (tile.encode(found.contents).size > limit)
+    lacking = whole[place].contents.filter(feature => not found.contents.has(feature))
+    expect found.dropped == lacking.map(feature => feature.label())
+  }
+}
+
+test "each feature is at every zoom, in the tiles that it would be in alone" (scene: Scene) {
+  sources = features_of(scene)
+  together = read_back(sources, no_limit)
+  for source in sources {
+    alone = read_back([source], no_limit)
+    expect Set.of(alone.keys().map(place => place.0)).size == max_zoom + 1
+    expect alone.all((place, found) => together[place].contents.has(found.contents[0]))
+    expect together.count((_, found) => found.contents.any(part => part.id == source.id))
+      == alone.size
+  }
+}
+
+test "tiles with the same contents share their bytes" (scene: Scene) {
+  var stored_as = Map<List<u8>, Size>()
+  for _, found in read_back(features_of(scene), 40) {
+    expect stored_as.get_or_insert(tile.encode(found.contents), found.stored) == found.stored
+  }
+}
+
+test "the order of the input doesn't change the file" (scene: Scene) {
+  settings = Settings { max_zoom, tile_size: size, tolerance: 1, limit: 40 }
+  sources = features_of(scene)
+  expect build_map(sources, settings).bytes == build_map(sources.reversed(), settings).bytes
+}
