@@ -1,0 +1,105 @@
+// These tests run the real main on a simulated machine.
+import server/scenarios {
+  CommandResult, check_all_or_nothing, check_concurrent, read_file, read_file_bytes, run_command,
+  write_file,
+}
+
+const bay: [u8] = embed "../test/bay.jsonl"
+const build_bay = "build bay -o map --max-zoom 1 --tile-size 16"
+
+fn with_tool(scene: fn()) {
+  scenarios.run(main, autostart: false, files: [("bay", bay)], scene)
+}
+
+// Runs the scene after building the bay's map with this size limit.
+fn with_map(limit: Int, scene: fn()) {
+  with_tool(() => {
+    expect run_command("{build_bay} --limit {limit}").exit_code == 0
+    scene()
+  })
+}
+
+fn printed(text: Str) -> CommandResult { CommandResult { stdout: "{text}\n" } }
+
+fn refused(exit_code: u8, message: Str) -> CommandResult {
+  CommandResult { exit_code, stderr: "tourtiles: {message}\n" }
+}
+
+test "builds a map, and lists its tiles" with scenarios {
+  with_tool(() => {
+    expect run_command(build_bay)
+      == printed("wrote 502 bytes: 12 tiles at zooms 0 to 1, stored as 7 distinct")
+    expect run_command("list map") == printed("""
+      12 tiles at zooms 0 to 1, stored as 7 distinct
+      tile size 16, tolerance 1, limit 65536 bytes
+      0/-1/0: 18 bytes, stored as #0
+      0/0/0: 136 bytes, stored as #1
+      0/-1/1: 18 bytes, stored as #2
+      0/0/1: 18 bytes, stored as #3
+      1/0/0: 103 bytes, stored as #4
+      1/1/0: 58 bytes, stored as #5
+      1/-1..1/1: 18 bytes, stored as #6
+      1/-1..1/2: 18 bytes, stored as #6
+      """)
+  })
+}
+
+test "a tile that's still over the limit is written, and reported" with scenarios {
+  with_tool(() => {
+    built = run_command("{build_bay} --limit 30")
+    expect built.exit_code == 4
+    expect built.stderr
+      == "tourtiles: tile 0/0/0 is over the limit of 30 bytes: its shelters and hazards take 40\n"
+    expect run_command("list map").stdout.lines().filter(line => line.ends_with("over the limit"))
+      == ["0/0/0: 40 bytes, stored as #1, over the limit"]
+  })
+}
+
+test "reads standard input, which may be empty" with scenarios {
+  with_map(1000, () => {
+    _ = run_command("build - -o piped --max-zoom 1 --tile-size 16 --limit 1000", input: bay)
+    expect read_file_bytes("piped") == read_file_bytes("map")
+    expect run_command("build - -o map")
+      == printed("wrote 38 bytes: 0 tiles at zooms 0 to 4, stored as 0 distinct")
+  })
+}
+
+test "a refused build leaves the files as they were" with scenarios {
+  with_map(1000, () => {
+    before = read_file_bytes("map")
+    expect run_command("build - -o map", input: "\nroad")
+      == refused(1, "line 2: must be JSON, but has a syntax error at byte 0")
+    expect run_command("build none -o map") == refused(2, `"none": no such file or folder`)
+    expect run_command("build bay -o map --max-zoom 31").exit_code == 2
+    expect run_command("build bay -o ./bay").exit_code == 2
+    expect run_command("build bay -o none/map").exit_code == 3
+    expect read_file_bytes("map") == before
+    expect read_file("bay") == bay.utf8()
+  })
+}
+
+test "a file that isn't a whole map is refused" with scenarios {
+  with_map(1000, () => {
+    expect run_command("list bay") == refused(1, "this isn't a map file")
+    bytes = read_file_bytes("map") else panic("the map was just built")
+    write_file("map", bytes[..bytes.size - 1])
+    expect run_command("list map") == refused(1, "the map file is damaged")
+  })
+}
+
+test "whatever fails, the map is the old one or the new one" with scenarios {
+  with_map(100, () => check_all_or_nothing(build_bay))
+}
+
+table Concurrent | arguments: Str {
+  build_fine     | "build bay -o map --tile-size 16"
+  build_coarse   | "build bay -o map"
+  list           | "list map"
+}
+
+test "two commands at once act as if one ran after the other" (
+  first: Concurrent,
+  second: Concurrent,
+) with scenarios {
+  with_map(100, () => check_concurrent(first.arguments, second.arguments))
+}
