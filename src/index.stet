@@ -21,10 +21,12 @@ pub fn Block.of(bytes: [u8], offset: Size) -> Block {
 // Each tile of the run is the stored tile with this position.
 pub data Entry { zoom: Zoom, run: Run, stored: Size }
 
+pub fn Entry.covers(self, zoom: Zoom, cell: Cell) -> Bool { @zoom == zoom and @run.has(cell) }
+
 pub data Index { settings: Settings, stored: List<Block>, omissions: Block, entries: List<Entry> }
 
 pub fn Index.find(self, zoom: Zoom, cell: Cell) -> Entry? {
-  @entries.first_where(entry => entry.zoom == zoom and entry.run.has(cell))
+  @entries.first_where(entry => entry.covers(zoom, cell))
 }
 
 pub fn Index.is_oversized(self, entry: Entry) -> Bool {

@@ -1,11 +1,13 @@
 // The command line: reads the arguments and files, and chooses the exit code.
 import cli
 import io
+import printf
 import system
-import ./archive
+import ./address { Address }
+import ./archive { Archive }
 import ./build { build_map }
 import ./grid { TileSize }
-import ./index { Settings, Zoom }
+import ./index { Entry, Settings, Zoom }
 import ./input
 import ./reports
 import ./simplify { Tolerance }
@@ -15,7 +17,9 @@ import ./wire
 // Cuts roads, lakes and sights into map tiles that work offline.
 type Command =
   | build(features: cli.FileOrDash, BuildOptions)  // make a map from features in JSON Lines
-  | list(map: cli.File)                            // list the tiles, with their sizes
+  | list(map: cli.File)  // list the tiles, with their sizes
+  | inspect(map: cli.File, tile: Address)  // print the properties and steps of tile ZOOM/X/Y
+  | omitted(map: cli.File, tile: Address?)  // list what was left out to meet the size limit
 
 data BuildOptions {
   out: cli.File,               // the map file to write
@@ -67,13 +71,33 @@ fn run_build(source: cli.FileOrDash, options: BuildOptions) -> u8 {
   code
 }
 
+data NoSuchTile { wanted: Address }
+
+fn find_entry(map: Archive, wanted: Address) -> Entry {
+  map.index.find(wanted.zoom, wanted.cell) else fail NoSuchTile { wanted }
+}
+
+fn inspect(map: Archive, wanted: Address) -> List<Text> {
+  entry = find_entry(map, wanted)
+  reports.inspection(map.index, wanted, entry, map.read_tile(entry))
+}
+
+fn list_omitted(map: Archive, wanted: Address?) -> List<Text> {
+  // A mistyped tile mustn't look like one that lost nothing.
+  if wanted is some(only) { _ = find_entry(map, only) }
+  reports.left_out(map.index, map.read_omissions(), wanted)
+}
+
 fn run(command: Command) -> u8 {
   lines = match command {
     :build(source, options) => return run_build(source, options)
     :list(map) => reports.listing(archive.open(map.path()).index)
+    :inspect(map, wanted) => inspect(archive.open(map.path()), wanted)
+    :omitted(map, wanted) => list_omitted(archive.open(map.path()), wanted)
   }
 
-  for line in lines { Console.print(line) }
+  // Names come from the map, and mustn't be able to control the terminal.
+  for line in lines { Console.print(printf.replace_control_chars(line)) }
   Exit.done.code
 }
 
@@ -84,6 +108,7 @@ fn main() -> u8 {
       input.BadLine(bad) => complain(:bad_data, "line {bad.number}: {bad.reason}")
       archive.NotAMap(_) => complain(:bad_data, "this isn't a map file")
       wire.Damaged(_) => complain(:bad_data, "the map file is damaged")
+      NoSuchTile(missing) => complain(:bad_data, "the map has no tile {missing.wanted}")
       io.Error(cause) => complain(:read_failed, "{cause}")
     }
   }

@@ -1,5 +1,11 @@
 // What the commands say about a map.
+import json
+import ./address { Address }
+import ./drawing
+import ./features { Label, Value }
 import ./index { Entry, Index }
+import ./omissions { Omissions }
+import ./tile { Tile }
 
 fn tile_count(entry: Entry) -> Int { entry.run.last_column - entry.run.first_column + 1 }
 
@@ -27,16 +33,58 @@ pub fn oversized(contents: Index) -> List<Text> {
   })
 }
 
+fn storage(contents: Index, entry: Entry) -> Text {
+  warning = if contents.is_oversized(entry) { ", over the limit" } else { "" }
+  "{contents.stored[entry.stored].size} bytes, stored as #{entry.stored}{warning}"
+}
+
 pub fn listing(contents: Index) -> List<Text> {
   settings = contents.settings
-  var lines: List<Text> = [
+  heading: List<Text> = [
     totals(contents),
     "tile size {settings.tile_size}, tolerance {settings.tolerance}, limit {settings.limit} bytes",
   ]
-  for entry in contents.entries {
-    size = contents.stored[entry.stored].size
-    warning = if contents.is_oversized(entry) { ", over the limit" } else { "" }
-    lines.push("{place(entry)}: {size} bytes, stored as #{entry.stored}{warning}")
+  heading + contents.entries.map(entry => "{place(entry)}: {storage(contents, entry)}")
+}
+
+fn as_json(value: Value) -> Text {
+  match value {
+    :text(text) => json.quote(text)
+    :number(digits) => digits
+    :flag(flag) => "{flag}"
+  }
+}
+
+fn title(label: Label) -> Text {
+  "{label.kind.name} {label.id}, importance {label.importance}"
+}
+
+pub fn inspection(contents: Index, wanted: Address, entry: Entry, found: Tile) -> List<Text> {
+  var lines: List<Text> = [
+    "{wanted}: {storage(contents, entry)}",
+    "pool: [{found.pool.map(as_json).join(", ")}]",
+  ]
+  for feature in found.contents {
+    lines.push(title(feature.label()))
+    for property in feature.properties {
+      lines.push("  {json.quote(property.key)}: {as_json(property.value)}")
+    }
+
+    for steps in drawing.describe(feature.shape) { lines.push("  {steps}") }
+  }
+
+  lines
+}
+
+// A line for each feature that's missing from each tile, or from just the one that's wanted.
+pub fn left_out(contents: Index, omitted: Omissions, wanted: Address?) -> List<Text> {
+  var lines = List<Text>()
+  for at, entry in contents.entries {
+    if wanted is some(only) and not entry.covers(only.zoom, only.cell) { continue }
+    for label in omitted.dropped_from(at) {
+      name: Text = if label.name.is_empty() { "" } else { ", {json.quote(label.name)}" }
+      lines.push("{place(entry)}: {title(label)}{name}")
+    }
   }
 
   lines
