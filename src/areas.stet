@@ -52,9 +52,7 @@ fn corners(points: [Point]) -> Ring? {
 }
 
 fn follows_border(ring: Ring, size: TileSize) -> Bool {
-  every at in 0..ring.size {
-    grid.is_along_border(ring[at], ring[(at + 1) % ring.size], size)
-  }
+  geometry.sides(ring).all(((a, b)) => grid.is_along_border(a, b, size))
 }
 
 fn whole_tile(size: TileSize) -> Ring {

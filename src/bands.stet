@@ -1,5 +1,5 @@
 // Slices a stroke into the rows, or the columns, of a grid. Both lines and areas are cut this way.
-import ./geometry { Coordinate, Point, Stroke }
+import ./geometry { Coordinate, Point, Stroke, interpolate }
 import ./grid { TileSize }
 
 // Slicing along x gives columns, and along y gives rows. A band is either.
@@ -13,14 +13,6 @@ fn Axis.position(self, point: Point) -> Coordinate {
     :x => point.x
     :y => point.y
   }
-}
-
-// The whole number that's nearest to `part / whole` of the way from start to end. A half rounds up,
-// so the answer is the same from either end.
-fn interpolate(start: Coordinate, end: Coordinate, part: Int, whole: Int) -> Coordinate {
-  require 0 <= part <= whole, 1 <= whole <= 2 * geometry.max_coordinate
-
-  start + (2 * (end - start) * part + whole).floor_div(2 * whole)
 }
 
 // Where a segment meets an edge between bands.

@@ -1,7 +1,8 @@
 // The things that a map shows.
 import ./geometry { Shape }
 
-// An essential feature is never dropped. Map files hold a kind's position, so add new ones last.
+// An essential feature is never dropped. Kinds are in drawing order, from the bottom up. Map files
+// hold a kind's position, so changing the order changes the format.
 pub table Kind | is_essential: Bool {
   sea          | false
   forest       | false

@@ -18,3 +18,15 @@ pub data Shape { rings: List<Ring> = [], strokes: List<Stroke> = [] }
 
 // The stroke that goes once around a ring.
 pub fn outline(ring: Ring) -> Stroke { ring + [ring[0]] }
+
+pub fn sides(ring: Ring) -> List<(Point, Point)> {
+  List.filled_by(ring.size, at => (ring[at], ring[(at + 1) % ring.size]))
+}
+
+// The whole number that's nearest to `part / whole` of the way from start to end. A half rounds up,
+// so the answer is the same from either end.
+pub fn interpolate(start: Coordinate, end: Coordinate, part: Int, whole: Int) -> Coordinate {
+  require 0 <= part <= whole, 1 <= whole <= 2 * max_coordinate
+
+  start + (2 * (end - start) * part + whole).floor_div(2 * whole)
+}

@@ -11,15 +11,17 @@ import ./index { Entry, Settings, Zoom }
 import ./input
 import ./reports
 import ./simplify { Tolerance }
+import ./sketch { Width }
 import ./thinning { SizeLimit }
 import ./wire
 
 // Cuts roads, lakes and sights into map tiles that work offline.
 type Command =
-  | build(features: cli.FileOrDash, BuildOptions)  // make a map from features in JSON Lines
-  | list(map: cli.File)  // list the tiles, with their sizes
-  | inspect(map: cli.File, tile: Address)  // print the properties and steps of tile ZOOM/X/Y
-  | omitted(map: cli.File, tile: Address?)  // list what was left out to meet the size limit
+  | build(features: cli.FileOrDash, BuildOptions)        // make a map from features in JSON Lines
+  | list(map: cli.File)                                  // list the tiles, with their sizes
+  | inspect(map: cli.File, tile: Address)                // print all that tile ZOOM/X/Y holds
+  | sketch(map: cli.File, tile: Address, SketchOptions)  // draw a tile in characters
+  | omitted(map: cli.File, tile: Address?)               // list what was left out to meet the limit
 
 data BuildOptions {
   out: cli.File,               // the map file to write
@@ -29,8 +31,13 @@ data BuildOptions {
   limit: SizeLimit = 65_536,   // the most bytes for one tile
 }
 
+data SketchOptions {
+  width: Width = 64,  // characters across the tile
+}
+
 Command is cli.Cli
 BuildOptions is cli.Cli { out as "-o --out MAP" }
+SketchOptions is cli.Cli
 
 table Exit     | code: u8 {
   done         | 0
@@ -82,6 +89,11 @@ fn inspect(map: Archive, wanted: Address) -> List<Text> {
   reports.inspection(map.index, wanted, entry, map.read_tile(entry))
 }
 
+fn draw(map: Archive, wanted: Address, width: Width) -> List<Text> {
+  found = map.read_tile(find_entry(map, wanted))
+  sketch.draw(found.contents, map.index.settings.tile_size, width)
+}
+
 fn list_omitted(map: Archive, wanted: Address?) -> List<Text> {
   // A mistyped tile mustn't look like one that lost nothing.
   if wanted is some(only) { _ = find_entry(map, only) }
@@ -93,6 +105,7 @@ fn run(command: Command) -> u8 {
     :build(source, options) => return run_build(source, options)
     :list(map) => reports.listing(archive.open(map.path()).index)
     :inspect(map, wanted) => inspect(archive.open(map.path()), wanted)
+    :sketch(map, wanted, options) => draw(archive.open(map.path()), wanted, options.width)
     :omitted(map, wanted) => list_omitted(archive.open(map.path()), wanted)
   }
 

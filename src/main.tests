@@ -78,6 +78,24 @@ test "inspects a tile's pool, properties and steps" with scenarios {
   })
 }
 
+test "sketches a tile" with scenarios {
+  with_map(1000, () => {
+    expect run_command("sketch map 1/0/0 --width 16") == printed("""
+      +----------------+
+      |                |
+      | #############  |
+      |    S         ##|
+      |                |
+      |  ooooooooo     |
+      |  ooooooooo     |
+      |  ooooooooo  *  |
+      |  ooooooooo     |
+      +----------------+
+      o lake  # road  * sight  S shelter
+      """)
+  })
+}
+
 test "lists what was left out, of every tile or of one" with scenarios {
   with_map(90, () => {
     expect run_command("omitted map") == printed("""
@@ -92,7 +110,7 @@ test "lists what was left out, of every tile or of one" with scenarios {
 }
 
 test "a tile that the map doesn't have is an error" with scenarios {
-  command = each("inspect", "omitted")
+  command = each("inspect", "sketch", "omitted")
   with_map(1000, () => {
     expect run_command("{command} map 1/9/9") == refused(1, "the map has no tile 1/9/9")
     expect run_command("{command} map 1/9").exit_code == 2

@@ -1,0 +1,108 @@
+// Draws a tile in characters.
+import ./features { Feature, Kind }
+import ./geometry { Point, Ring, Stroke }
+import ./grid { TileSize }
+
+// In characters. No terminal is wider.
+pub type Width = Int where 1 <= it <= 2000
+
+table symbol(kind: Kind) -> Char {
+  :sea     => '~'
+  :forest  => '^'
+  :lake    => 'o'
+  :river   => '='
+  :trail   => '.'
+  :road    => '#'
+  :sight   => '*'
+  :hazard  => '!'
+  :shelter => 'S'
+}
+
+type Canvas { size: TileSize, width: Width, rows: List<List<Kind?>> }
+
+// A character is about twice as tall as it is wide, so a square has half as many rows as columns.
+fn Canvas.new(size: TileSize, width: Width) -> Canvas {
+  blank: List<Kind?> = List.filled(width, none)
+  Canvas { size, width, rows: List.filled(width.ceil_div(2), blank) }
+}
+
+// The tile's far edges are drawn in its last column and row.
+fn Canvas.locate(self, point: Point) -> (Int, Int) {
+  (min(point.x * @width / @size, @width - 1), min(point.y * @rows.size / @size, @rows.size - 1))
+}
+
+// Later kinds cover earlier ones, so only a shelter can hide a hazard.
+fn Canvas.mark(edit self, column: Int, row: Int, kind: Kind) {
+  if @rows[row][column] is some(present) and Int(present) > Int(kind) { return }
+  @rows[row][column] = kind
+}
+
+fn Canvas.draw_segment(edit self, from: Point, to: Point, kind: Kind) {
+  (first_column, first_row) = @locate(from)
+  (last_column, last_row) = @locate(to)
+  steps = max(max((last_column - first_column).abs(), (last_row - first_row).abs()), 1)
+  for step in 0..=steps {
+    column = geometry.interpolate(first_column, last_column, step, steps)
+    @mark(column, geometry.interpolate(first_row, last_row, step, steps), kind)
+  }
+}
+
+fn Canvas.draw_stroke(edit self, stroke: Stroke, kind: Kind) {
+  var pen = stroke[0]
+  for point in stroke {
+    @draw_segment(pen, point, kind)
+    pen = point
+  }
+}
+
+fn Canvas.fill_row(edit self, row: Int, sides: [(Point, Point)], kind: Kind) {
+  // Scaled by this, the middle of the row is at a whole number.
+  scale = 2 * @rows.size
+  middle = (2 * row + 1) * @size
+  var crossings = List<F64>()
+  for (a, b) in sides {
+    if (a.y * scale <= middle) == (b.y * scale <= middle) { continue }
+    share = F64(middle - a.y * scale) / F64((b.y - a.y) * scale)
+    crossings.push((F64(a.x) + share * F64(b.x - a.x)) * F64(@width) / F64(@size))
+  }
+
+  if crossings.is_empty() { return }
+  crossings.sort_by(x => x)
+  for column in 0..@width {
+    if crossings.partition_point(x => x <= F64(column) + 0.5) % 2 == 1 { @mark(column, row, kind) }
+  }
+}
+
+// The shore is drawn too, so that an area smaller than a character still shows.
+fn Canvas.draw_area(edit self, rings: [Ring], kind: Kind) {
+  sides = rings.flat_map(geometry.sides)
+  for row in 0..@rows.size { @fill_row(row, sides, kind) }
+  for (a, b) in sides {
+    if not grid.is_along_border(a, b, @size) { @draw_segment(a, b, kind) }
+  }
+}
+
+fn Canvas.framed(self) -> List<Text> {
+  border = "+{"-".repeat(@width)}+"
+  var lines: List<Text> = [border]
+  for row in @rows {
+    var line = ""
+    for shown in row { line.push_char(shown.map(symbol) else ' ') }
+    lines.push("|{line}|")
+  }
+
+  lines + [border]
+}
+
+// Returns the lines of the picture, and then a legend.
+pub fn draw(contents: [Feature], size: TileSize, width: Width) -> List<Text> {
+  var canvas = Canvas.new(size, width)
+  for feature in contents {
+    canvas.draw_area(feature.shape.rings, feature.kind)
+    for stroke in feature.shape.strokes { canvas.draw_stroke(stroke, feature.kind) }
+  }
+
+  kinds = Kind.all.filter(kind => contents.any(feature => feature.kind == kind))
+  legend = kinds.map(kind => "{symbol(kind)} {kind.name}").join("  ")
+  canvas.framed() + [if kinds.is_empty() { "nothing is in this tile" } else { legend }]
+}
