@@ -15,8 +15,39 @@ fn Axis.position(self, point: Point) -> Coordinate {
   }
 }
 
+// A band includes both of its edges.
+pub spec fn is_in_band(point: Point, band: Int, axis: Axis, size: Int) -> Bool {
+  match axis {
+    :x => band * size <= point.x <= band * size + size
+    :y => band * size <= point.y <= band * size + size
+  }
+}
+
+// Each section starts where the one before it ends, and together they lead from start to end.
+pub spec fn is_chain(sections: [Section], start: Point, end: Point) -> Bool {
+  if sections.size == 0 { return start == end }
+  sections[0].points[0] == start
+    and sections[sections.size - 1].points.last() == end
+    and every at in 1..sections.size { sections[at - 1].points.last() == sections[at].points[0] }
+}
+
+pub spec fn are_in_own_bands(sections: [Section], axis: Axis, size: Int) -> Bool {
+  every section in sections {
+    every point in section.points { is_in_band(point, section.band, axis, size) }
+  }
+}
+
+pub spec fn are_in_row(sections: [Section], row: Int, size: Int) -> Bool {
+  every section in sections {
+    every point in section.points { is_in_band(point, row, :y, size) }
+  }
+}
+
 // Where a segment meets an edge between bands.
 fn crossing(from: Point, to: Point, axis: Axis, edge: Coordinate) -> Point {
+  claim axis.position(result) == edge
+  claim if axis is :x { min(from.y, to.y) <= result.y <= max(from.y, to.y) }
+
   part = (edge - axis.position(from)).abs()
   whole = (axis.position(to) - axis.position(from)).abs()
   match axis {
@@ -31,6 +62,10 @@ fn band_ahead(position: Coordinate, goal: Coordinate, size: TileSize) -> Int {
 }
 
 fn add_move(edit sections: List<Section>, band: Int, from: Point, to: Point) {
+  claim every start: Point {
+    if is_chain(old sections, start, from) { is_chain(sections, start, to) }
+  }
+
   if sections.last()?.band == band {
     sections[sections.size - 1].points.push(to)
   } else {
@@ -41,9 +76,41 @@ fn add_move(edit sections: List<Section>, band: Int, from: Point, to: Point) {
 // Each crossing is worked out once, for both bands. It comes from the whole segment, so rounding
 // doesn't add up along it.
 fn add_segment(edit sections: List<Section>, from: Point, to: Point, axis: Axis, size: TileSize) {
+  claim every start: Point {
+    if is_chain(old sections, start, from) { is_chain(sections, start, to) }
+  }
+
+  claim if are_in_own_bands(old sections, axis, size) { are_in_own_bands(sections, axis, size) }
+  claim every row: Int {
+    if axis is :x
+        and are_in_row(old sections, row, size)
+        and is_in_band(from, row, :y, size)
+        and is_in_band(to, row, :y, size) {
+      are_in_row(sections, row, size)
+    }
+  }
+
   goal = axis.position(to)
   var here = from
   while here != to {
+    invariant every start: Point {
+      if is_chain(old sections, start, from) { is_chain(sections, start, here) }
+    }
+
+    invariant if are_in_own_bands(old sections, axis, size) {
+      are_in_own_bands(sections, axis, size)
+    }
+
+    invariant if axis is :x { min(from.y, to.y) <= here.y <= max(from.y, to.y) }
+    invariant every row: Int {
+      if axis is :x
+          and are_in_row(old sections, row, size)
+          and is_in_band(from, row, :y, size)
+          and is_in_band(to, row, :y, size) {
+        are_in_row(sections, row, size)
+      }
+    }
+
     band = band_ahead(axis.position(here), goal, size)
     stop = goal.clamp(band * size, band * size + size)
     next = if stop == goal { to } else { crossing(from, to, axis, stop) }
@@ -54,8 +121,26 @@ fn add_segment(edit sections: List<Section>, from: Point, to: Point, axis: Axis,
 
 // Returns the sections in the order that the stroke passes through them.
 pub fn slice(stroke: Stroke, axis: Axis, size: TileSize) -> List<Section> {
+  claim result.size >= 1 and is_chain(result, stroke[0], stroke[stroke.size - 1])
+  claim are_in_own_bands(result, axis, size)
+
+  // Slicing a row into columns takes nothing out of that row.
+  claim every row: Int {
+    if axis is :x and (every point in stroke { is_in_band(point, row, :y, size) }) {
+      are_in_row(result, row, size)
+    }
+  }
+
   var sections = List<Section>()
   for at in 1..stroke.size {
+    invariant is_chain(sections, stroke[0], stroke[at - 1])
+    invariant are_in_own_bands(sections, axis, size)
+    invariant every row: Int {
+      if axis is :x and (every point in stroke { is_in_band(point, row, :y, size) }) {
+        are_in_row(sections, row, size)
+      }
+    }
+
     add_segment(edit sections, stroke[at - 1], stroke[at], axis, size)
   }
 

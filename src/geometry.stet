@@ -27,6 +27,7 @@ pub fn sides(ring: Ring) -> List<(Point, Point)> {
 // so the answer is the same from either end.
 pub fn interpolate(start: Coordinate, end: Coordinate, part: Int, whole: Int) -> Coordinate {
   require 0 <= part <= whole, 1 <= whole <= 2 * max_coordinate
+  claim min(start, end) <= result <= max(start, end)
 
   start + (2 * (end - start) * part + whole).floor_div(2 * whole)
 }

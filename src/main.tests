@@ -83,8 +83,8 @@ test "sketches a tile" with scenarios {
     expect run_command("sketch map 1/0/0 --width 16") == printed("""
       +----------------+
       |                |
-      | #############  |
-      |    S         ##|
+      | ############## |
+      |    S          #|
       |                |
       |  ooooooooo     |
       |  ooooooooo     |

@@ -17,7 +17,8 @@ fn place(entry: Entry) -> Text {
 
 pub fn totals(contents: Index) -> Text {
   tiles = contents.entries.sum(tile_count).with_noun("tile", "tiles")
-  "{tiles} at zooms 0 to {contents.settings.max_zoom}, stored as {contents.stored.size} distinct"
+  distinct = contents.stored.size.with_commas()
+  "{tiles} at zooms 0 to {contents.settings.max_zoom}, stored as {distinct} distinct"
 }
 
 // A warning for each entry that's over the size limit.

@@ -26,9 +26,12 @@ fn Canvas.new(size: TileSize, width: Width) -> Canvas {
   Canvas { size, width, rows: List.filled(width.ceil_div(2), blank) }
 }
 
-// The tile's far edges are drawn in its last column and row.
-fn Canvas.locate(self, point: Point) -> (Int, Int) {
-  (min(point.x * @width / @size, @width - 1), min(point.y * @rows.size / @size, @rows.size - 1))
+// Lines are placed in fractions of a character, or a shore would stray from its fill.
+const fractions = 256
+
+// A position along a side of `count` characters. The tile's far edge is in the last of them.
+fn Canvas.locate(self, coordinate: Int, count: Int) -> Int {
+  min(coordinate * count * fractions / @size, count * fractions - 1)
 }
 
 // Later kinds cover earlier ones, so only a shelter can hide a hazard.
@@ -38,12 +41,13 @@ fn Canvas.mark(edit self, column: Int, row: Int, kind: Kind) {
 }
 
 fn Canvas.draw_segment(edit self, from: Point, to: Point, kind: Kind) {
-  (first_column, first_row) = @locate(from)
-  (last_column, last_row) = @locate(to)
-  steps = max(max((last_column - first_column).abs(), (last_row - first_row).abs()), 1)
+  (from_x, to_x) = (@locate(from.x, @width), @locate(to.x, @width))
+  (from_y, to_y) = (@locate(from.y, @rows.size), @locate(to.y, @rows.size))
+  steps = max((to_x - from_x).abs(), (to_y - from_y).abs()) / fractions + 1
   for step in 0..=steps {
-    column = geometry.interpolate(first_column, last_column, step, steps)
-    @mark(column, geometry.interpolate(first_row, last_row, step, steps), kind)
+    x = geometry.interpolate(from_x, to_x, step, steps)
+    y = geometry.interpolate(from_y, to_y, step, steps)
+    @mark(x / fractions, y / fractions, kind)
   }
 }
 

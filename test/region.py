@@ -1,0 +1,123 @@
+#!/usr/bin/env python3
+"""Builds a large, crowded region, and checks the rules with a reader that follows FORMAT.md."""
+import collections, io, json, math, os, random, struct, subprocess, zlib
+
+WORLD, TILE, MAX_ZOOM, LIMIT, COUNT = 1 << 17, 1024, 7, 8000, 20_000
+MAIN_ROAD = 1
+
+
+def make_region():
+    random.seed(1)
+
+    def circle(x, y, radius, corners, roughness):
+        angles = (2 * math.pi * at / corners for at in range(corners))
+        return [[x + round(radius * math.cos(angle)) + random.randrange(roughness),
+                 y + round(radius * math.sin(angle))] for angle in angles]
+
+    edge = [[-WORLD, -WORLD], [WORLD, -WORLD], [WORLD, WORLD], [-WORLD, WORLD]]
+    loop = circle(0, 0, WORLD // 3, 999, 300)
+    yield {"id": 0, "kind": "sea", "importance": 100,
+           "area": [edge, circle(0, 0, WORLD * 3 // 4, 100_000, 20)]}
+    yield {"id": MAIN_ROAD, "kind": "road", "importance": 101, "line": loop + loop[:1]}
+    for number in range(2, COUNT):
+        x, y = (random.randrange(-WORLD // 2, WORLD // 2) for _ in "xy")
+        feature = {"id": number, "importance": random.randrange(100),
+                   "properties": {"name": f"place {number}"}}
+        if number % 200 == 0:
+            yield feature | {"kind": random.choice(["shelter", "hazard"]), "point": [x, y]}
+        elif number % 2 == 0:
+            yield feature | {"kind": "sight", "point": [x, y]}
+        else:
+            yield feature | {"kind": "lake", "area": [circle(x, y, 200, 12, 50)]}
+
+
+class Reader(io.BytesIO):
+    def number(self):
+        byte = self.read(1)[0]
+        return byte if byte < 128 else byte - 128 + 128 * self.number()
+
+    def signed(self):
+        number = self.number()
+        return (number >> 1) ^ -(number & 1)
+
+    def text(self):
+        return self.read(self.number()).decode()
+
+    def list(self, read_item):
+        return [read_item() for _ in range(self.number())]
+
+    def block(self, body):
+        offset, size, checksum = self.number(), self.number(), self.number()
+        assert zlib.crc32(body[offset:offset + size]) == checksum
+        return body[offset:offset + size]
+
+    def paths(self):
+        paths, x, y = [], 0, 0
+        while step := self.number():
+            if step % 4 == 1:
+                paths.append([])
+            for _ in range(step // 4):
+                x, y = x + self.signed(), y + self.signed()
+                assert 0 <= x <= TILE and 0 <= y <= TILE
+                paths[-1].append((x, y))
+        return paths
+
+
+def read_tile(data):
+    """Yields each feature's id, properties and paths."""
+    tile = Reader(data)
+    pool = tile.list(tile.text)
+    for _ in range(tile.number()):
+        number, _kind, _importance = tile.number(), tile.number(), tile.signed()
+        properties = dict(tile.list(lambda: (pool[tile.number()][1:], pool[tile.number()][1:])))
+        yield number, properties, tile.paths()
+
+
+def read_map(data):
+    """Yields each tile's zoom, column, row, bytes and dropped ids."""
+    magic, size, checksum = struct.unpack_from("<8sQI", data)
+    index, body = Reader(data[20:20 + size]), data[20 + size:]
+    assert magic == b"TOURMAP1" and zlib.crc32(index.getvalue()) == checksum
+    assert [index.number() for _ in range(4)] == [MAX_ZOOM, TILE, 1, LIMIT]
+    stored = index.list(lambda: index.block(body))
+    assert len(set(stored)) == len(stored)
+
+    omissions = Reader(index.block(body))
+    omissions.list(lambda: (omissions.number(), omissions.number(),
+                            omissions.signed(), omissions.text()))
+    dropped = dict(omissions.list(lambda: (omissions.number(), omissions.list(omissions.number))))
+    for at in range(index.number()):
+        zoom, row, first, last = index.number(), index.signed(), index.signed(), index.signed()
+        tile = stored[index.number()]
+        for column in range(first, last + 1):
+            yield zoom, column, row, tile, dropped.get(at, [])
+
+
+region = list(make_region())
+essential = {feature["id"] for feature in region if feature["kind"] in ("shelter", "hazard")}
+options = f"-o map --max-zoom {MAX_ZOOM} --tile-size {TILE} --limit {LIMIT}".split()
+subprocess.run([os.environ["PROGRAM"], "build", "-", *options], check=True,
+               input="\n".join(map(json.dumps, region)).encode())
+
+accounted_for, road_ends, drops = set(), collections.Counter(), 0
+for zoom, column, row, tile, dropped in read_map(open("map", "rb").read()):
+    assert len(tile) <= LIMIT and essential.isdisjoint(dropped)
+    best_dropped = max((region[number]["importance"] for number in dropped), default=0)
+    accounted_for.update((zoom, number) for number in dropped)
+    drops += len(dropped)
+    for number, properties, paths in read_tile(tile):
+        source = region[number]
+        accounted_for.add((zoom, number))
+        assert properties == source.get("properties", {})
+        assert number in essential or source["importance"] >= best_dropped
+        paths = [[(column * TILE + x, row * TILE + y) for x, y in path] for path in paths]
+        if "point" in source:
+            assert paths == [[tuple(value >> (MAX_ZOOM - zoom) for value in source["point"])]]
+        if number == MAIN_ROAD:
+            road_ends.update((zoom, path[0]) for path in paths)
+            road_ends.subtract((zoom, path[-1]) for path in paths)
+
+assert len(accounted_for) == COUNT * (MAX_ZOOM + 1)
+assert len(road_ends) > 500 and not any(road_ends.values()), "the ring road has a gap"
+listed = subprocess.run([os.environ["PROGRAM"], "omitted", "map"], check=True, capture_output=True)
+assert len(listed.stdout.splitlines()) == drops > 0
