@@ -93,23 +93,11 @@ fn add_segment(edit sections: List<Section>, from: Point, to: Point, axis: Axis,
   goal = axis.position(to)
   var here = from
   while here != to {
-    invariant every start: Point {
-      if is_chain(old sections, start, from) { is_chain(sections, start, here) }
-    }
-
     invariant if are_in_own_bands(old sections, axis, size) {
       are_in_own_bands(sections, axis, size)
     }
 
     invariant if axis is :x { min(from.y, to.y) <= here.y <= max(from.y, to.y) }
-    invariant every row: Int {
-      if axis is :x
-          and are_in_row(old sections, row, size)
-          and is_in_band(from, row, :y, size)
-          and is_in_band(to, row, :y, size) {
-        are_in_row(sections, row, size)
-      }
-    }
 
     band = band_ahead(axis.position(here), goal, size)
     stop = goal.clamp(band * size, band * size + size)
@@ -134,12 +122,6 @@ pub fn slice(stroke: Stroke, axis: Axis, size: TileSize) -> List<Section> {
   var sections = List<Section>()
   for at in 1..stroke.size {
     invariant is_chain(sections, stroke[0], stroke[at - 1])
-    invariant are_in_own_bands(sections, axis, size)
-    invariant every row: Int {
-      if axis is :x and (every point in stroke { is_in_band(point, row, :y, size) }) {
-        are_in_row(sections, row, size)
-      }
-    }
 
     add_segment(edit sections, stroke[at - 1], stroke[at], axis, size)
   }

@@ -45,9 +45,7 @@ pub fn cut(stroke: Stroke, size: TileSize) -> List<Stretch> {
     columns = bands.slice(row.points, :x, size)
     prove bands.are_in_row(columns, row.band, size)
     for at, column in columns {
-      invariant stretches.size >= done + at
       invariant is_unbroken(stretches, stroke[0], reached(columns, at), size)
-      invariant every stretch in stretches { stretch.is_in_tile(size) }
 
       cell = Cell { column: column.band, row: row.band }
       stretches.push(Stretch { cell, points: column.points.map(point => cell.local(point, size)) })
