@@ -5,6 +5,7 @@ import ./features { Kind, Label }
 import ./geometry { Point, Shape }
 import ./grid { Cell }
 import ./samples { Near, near_points }
+import ./sketch
 import ./thinning { SizeLimit }
 import ./tile
 
@@ -132,4 +133,22 @@ test "the order of the input doesn't change the file" (scene: Scene) {
   settings = Settings { max_zoom, tile_size: size, tolerance: 1, limit: 40 }
   sources = features_of(scene)
   expect build_map(sources, settings).bytes == build_map(sources.reversed(), settings).bytes
+}
+
+test "a hazard as large as the grid is built and sketched at every zoom" {
+  far = geometry.max_coordinate
+  ring = samples.points([(-far, -far), (far, far), (far, -far), (1 - far, far), (-far, far - 1)])
+  hazard = Feature { id: 0, kind: :hazard, importance: 0, shape: Shape { rings: [ring] } }
+  lake = Feature { ..hazard, id: Int.max_value(), kind: :lake }
+  tile_size = each(far, far / 3)
+  settings = Settings { max_zoom: 30, tile_size, tolerance: each(0, far), limit: no_limit }
+  io.save("map", build_map([hazard, lake], settings).bytes)
+  map = archive.open("map")
+  var shown_at = Set<Int>()
+  for entry in map.index.entries {
+    lines = sketch.draw(map.read_tile(entry).contents, tile_size, 10)
+    if lines[..lines.size - 1].any(line => line.contains("!")) { shown_at.add(entry.zoom) }
+  }
+
+  expect shown_at.size == 31
 }
