@@ -1,13 +1,14 @@
 // These check the rules on whole maps, as they read back from the file.
 import io
 import system { FakeDisk }
-import ./features { Kind, Label }
+import ./features { Kind, Label, Property }
 import ./geometry { Point, Shape }
 import ./grid { Cell }
 import ./samples { Near, near_points }
 import ./sketch
 import ./thinning { SizeLimit }
 import ./tile
+import ./viewer
 
 with Fs, Disk, FileInfo, FileControl = FakeDisk.new()
 
@@ -17,15 +18,35 @@ const no_limit = Int.max_value()
 
 type FewPairs = List<(Near, Near)> where 1 <= it.size <= 6
 type Importance = Int where 0 <= it <= 3
-data Drawn { kind: Kind, importance: Importance, is_area: Bool, pairs: FewPairs }
+type FewRings = List<FewPairs> where 1 <= it.size <= 3
+
+type Figure =
+  | line(FewPairs)
+  | area(FewRings)    // The rings may cross, nest or lie apart.
+  | island(FewPairs)  // A hole in an area that covers the whole scene.
+  | moat(FewPairs)    // Two rings a unit apart, which zooming out may round to the same.
+
+data Drawn { kind: Kind, importance: Importance, figure: Figure }
 type Scene = List<Drawn> where it.size <= 8
 
+const whole_scene = samples.points([(-23, -23), (23, -23), (23, 23), (-23, 23)])
+
+fn Figure.shape(self) -> Shape {
+  match self {
+    :line(pairs) => Shape { strokes: [near_points(pairs)] }
+    :area(rings) => Shape { rings: rings.map(pairs => near_points(pairs)) }
+    :island(pairs) => Shape { rings: [whole_scene, near_points(pairs)] }
+    :moat(pairs) => Shape { rings: [near_points(pairs), viewer.moved(near_points(pairs), 1, 0)] }
+  }
+}
+
 fn features_of(scene: Scene) -> List<Feature> {
-  List.filled_by(scene.size, id => {
-    drawn = scene[id]
-    points = near_points(drawn.pairs)
-    shape = if drawn.is_area { Shape { rings: [points] } } else { Shape { strokes: [points] } }
-    Feature { id, kind: drawn.kind, importance: drawn.importance, shape }
+  List.filled_by(scene.size, id => Feature {
+    id,
+    kind: scene[id].kind,
+    importance: scene[id].importance,
+    properties: List.filled(id % 2, Property { key: "name", value: :text("{id}") }),
+    shape: scene[id].figure.shape(),
   })
 }
 
@@ -58,6 +79,55 @@ fn at_zoom(point: Point, zoom: Int) -> (Int, Int) {
   (point.x.floor_div(scale), point.y.floor_div(scale))
 }
 
+fn path_at_zoom(path: [Point], zoom: Int) -> List<Point> {
+  path.map(point => Point { x: at_zoom(point, zoom).0, y: at_zoom(point, zoom).1 })
+}
+
+fn shape_at_zoom(shape: Shape, zoom: Int) -> Shape {
+  Shape {
+    rings: shape.rings.map(ring => path_at_zoom(ring, zoom)),
+    strokes: shape.strokes.map(stroke => path_at_zoom(stroke, zoom)),
+  }
+}
+
+// All that the tiles of one zoom draw of a feature.
+fn drawn_at_zoom(tiles: Map<(Int, Cell), Found>, id: Int, zoom: Int) -> Shape {
+  var whole = Shape {}
+  for (tile_zoom, cell), found in tiles {
+    for part in found.contents {
+      if tile_zoom != zoom or part.id != id { continue }
+      viewer.add_tile(edit whole, part.shape, cell.column, cell.row, size)
+    }
+  }
+
+  whole
+}
+
+// Rounding a crossing moves it less than a unit, and simplifying may add the tolerance to that.
+fn margin_for(kind: Kind) -> F64 {
+  if kind is :shelter | :hazard { 1.0 } else { 2.0 }
+}
+
+fn check_drawn(tiles: Map<(Int, Cell), Found>, source: Feature) {
+  margin = margin_for(source.kind)
+  for zoom in 0..=max_zoom {
+    (wanted, drawn) = (shape_at_zoom(source.shape, zoom), drawn_at_zoom(tiles, source.id, zoom))
+    expect viewer.wrongly_filled(wanted, drawn, 28 >> (max_zoom - zoom), margin) == []
+    expect viewer.stray(wanted, drawn, margin) == []
+  }
+}
+
+test "at every zoom, each feature fills and draws what was put in" (scene: Scene) {
+  sources = features_of(scene)
+  tiles = read_back(sources, no_limit)
+  for source in sources { check_drawn(tiles, source) }
+  for _, found in tiles {
+    for part in found.contents {
+      expect part == Feature { ..sources[part.id], shape: part.shape }
+    }
+  }
+}
+
 test "a road has no loose ends but its own two" (pairs: FewPairs) {
   road = near_points(pairs)
   tiles = read_back(
@@ -84,8 +154,9 @@ test "at the tightest limit, shelters and hazards are in place at every zoom" (s
   tiles = read_back(features_of(scene), 2)
   for id, drawn in scene {
     if drawn.kind is not :shelter | :hazard { continue }
+    shape = drawn.figure.shape()
     for zoom in 0..=max_zoom {
-      for point in near_points(drawn.pairs) {
+      for point in shape.rings.flat_map(ring => ring) + shape.strokes.flat_map(line => line) {
         (x, y) = at_zoom(point, zoom)
         expect tiles.any(((tile_zoom, cell), found) => {
           tile_zoom == zoom

@@ -23,7 +23,13 @@ def make_region():
         x, y = (random.randrange(-WORLD // 2, WORLD // 2) for _ in "xy")
         feature = {"id": number, "importance": random.randrange(100),
                    "properties": {"name": f"place {number}"}}
-        if number % 200 == 0:
+        if number % 1000 == 1:
+            yield feature | {"kind": "hazard",
+                             "area": [circle(x, y, 1500, 12, 50), circle(x, y, 700, 6, 50)]}
+        elif number % 100 == 1:
+            yield feature | {"kind": "forest",
+                             "area": [circle(x, y, radius, 20, 50) for radius in (3000, 2000, 500)]}
+        elif number % 200 == 0:
             yield feature | {"kind": random.choice(["shelter", "hazard"]), "point": [x, y]}
         elif number % 2 == 0:
             yield feature | {"kind": "sight", "point": [x, y]}
@@ -51,26 +57,28 @@ class Reader(io.BytesIO):
         assert zlib.crc32(body[offset:offset + size]) == checksum
         return body[offset:offset + size]
 
-    def paths(self):
-        paths, x, y = [], 0, 0
+    def shape(self):
+        rings, paths, x, y = [], [], 0, 0
         while step := self.number():
             if step % 4 == 1:
                 paths.append([])
+            if step % 4 == 3:
+                rings.append(paths.pop())
             for _ in range(step // 4):
                 x, y = x + self.signed(), y + self.signed()
                 assert 0 <= x <= TILE and 0 <= y <= TILE
                 paths[-1].append((x, y))
-        return paths
+        return rings, paths
 
 
 def read_tile(data):
-    """Yields each feature's id, properties and paths."""
+    """Yields each feature's id, properties, rings and open paths."""
     tile = Reader(data)
     pool = tile.list(tile.text)
     for _ in range(tile.number()):
         number, _kind, _importance = tile.number(), tile.number(), tile.signed()
         properties = dict(tile.list(lambda: (pool[tile.number()][1:], pool[tile.number()][1:])))
-        yield number, properties, tile.paths()
+        yield number, properties, *tile.shape()
 
 
 def read_map(data):
@@ -93,6 +101,42 @@ def read_map(data):
             yield zoom, column, row, tile, dropped.get(at, [])
 
 
+def crossings(rings, step):
+    """Maps each y that's a multiple of step to where the rings cross the line just south of it."""
+    found = collections.defaultdict(list)
+    for ring in rings:
+        for (ax, ay), (bx, by) in zip(ring, ring[1:] + ring[:1]):
+            for y in range(-(-min(ay, by) // step) * step, max(ay, by), step):
+                found[y].append(ax + (y + 0.5 - ay) * (bx - ax) / (by - ay))
+    return found
+
+
+def distance(x, y, a, b):
+    dx, dy = b[0] - a[0], b[1] - a[1]
+    share = min(max(((x - a[0]) * dx + (y - a[1]) * dy) / (dx * dx + dy * dy or 1), 0), 1)
+    return math.hypot(x - a[0] - share * dx, y - a[1] - share * dy)
+
+
+def check_fill(wanted, drawn, thinned_out, margin):
+    """Along lines across the area, the two fills differ only at its shore, or where it's dropped."""
+    step = 16
+    sides_near = collections.defaultdict(list)
+    for ring in wanted:
+        for a, b in zip(ring, ring[1:] + ring[:1]):
+            low, high = min(a[1], b[1]) - margin - 1, max(a[1], b[1]) + margin
+            for y in range(-(-low // step) * step, high + 1, step):
+                sides_near[y].append((a, b))
+
+    # Taken together, the two sets of rings fill just the places where they differ.
+    for y, edges in crossings(wanted + drawn, step).items():
+        edges.sort()
+        for west, east in zip(edges[::2], edges[1::2]):
+            count = math.ceil((east - west) / step)
+            for x in (west + (east - west) * (at + 0.5) / count for at in range(count)):
+                if (x // TILE, y // TILE) not in thinned_out:
+                    assert any(distance(x, y + 0.5, a, b) < margin for a, b in sides_near[y]), (x, y)
+
+
 region = list(make_region())
 essential = {feature["id"] for feature in region if feature["kind"] in ("shelter", "hazard")}
 options = f"-o map --max-zoom {MAX_ZOOM} --tile-size {TILE} --limit {LIMIT}".split()
@@ -100,17 +144,22 @@ subprocess.run([os.environ["PROGRAM"], "build", "-", *options], check=True,
                input="\n".join(map(json.dumps, region)).encode())
 
 accounted_for, road_ends, drops = set(), collections.Counter(), 0
+fills, thinned_out = collections.defaultdict(list), collections.defaultdict(set)
 for zoom, column, row, tile, dropped in read_map(open("map", "rb").read()):
     assert len(tile) <= LIMIT and essential.isdisjoint(dropped)
     best_dropped = max((region[number]["importance"] for number in dropped), default=0)
     accounted_for.update((zoom, number) for number in dropped)
     drops += len(dropped)
-    for number, properties, paths in read_tile(tile):
+    for number in dropped:
+        thinned_out[zoom, number].add((column, row))
+    for number, properties, rings, paths in read_tile(tile):
         source = region[number]
         accounted_for.add((zoom, number))
         assert properties == source.get("properties", {})
         assert number in essential or source["importance"] >= best_dropped
-        paths = [[(column * TILE + x, row * TILE + y) for x, y in path] for path in paths]
+        rings, paths = ([[(column * TILE + x, row * TILE + y) for x, y in path] for path in local]
+                        for local in (rings, paths))
+        fills[zoom, number] += rings
         if "point" in source:
             assert paths == [[tuple(value >> (MAX_ZOOM - zoom) for value in source["point"])]]
         if number == MAIN_ROAD:
@@ -119,5 +168,11 @@ for zoom, column, row, tile, dropped in read_map(open("map", "rb").read()):
 
 assert len(accounted_for) == COUNT * (MAX_ZOOM + 1)
 assert len(road_ends) > 500 and not any(road_ends.values()), "the ring road has a gap"
+for zoom, number in accounted_for:
+    shift = MAX_ZOOM - zoom
+    wanted = [[(x >> shift, y >> shift) for x, y in ring] for ring in region[number].get("area", [])]
+    margin = 1 if number in essential else 2  # for rounding, and then for simplifying
+    check_fill(wanted, fills[zoom, number], thinned_out[zoom, number], margin)
+
 listed = subprocess.run([os.environ["PROGRAM"], "omitted", "map"], check=True, capture_output=True)
 assert len(listed.stdout.splitlines()) == drops > 0

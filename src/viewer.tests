@@ -1,0 +1,83 @@
+// What a traveler sees of a shape, worked out slowly from FORMAT.md. This shares no geometry with
+// the program.
+import ./geometry { Point, Ring, Shape }
+
+// A place that needn't be on the grid.
+pub data Spot { x: F64, y: F64 }
+data Segment { from: Spot, to: Spot }
+
+fn Spot.of(point: Point) -> Spot { Spot { x: F64(point.x), y: F64(point.y) } }
+
+fn Segment.at(self, share: F64) -> Spot {
+  Spot { x: @from.x + share * (@to.x - @from.x), y: @from.y + share * (@to.y - @from.y) }
+}
+
+fn Segment.distance(self, spot: Spot) -> F64 {
+  (dx, dy) = (@to.x - @from.x, @to.y - @from.y)
+  along = ((spot.x - @from.x) * dx + (spot.y - @from.y) * dy) / (dx * dx + dy * dy)
+  nearest = if @from == @to { @from } else { @at(along.clamp(0.0, 1.0)) }
+  ((spot.x - nearest.x).powi(2) + (spot.y - nearest.y).powi(2)).sqrt()
+}
+
+fn is_near(segments: [Segment], spot: Spot, margin: F64) -> Bool {
+  segments.any(segment => segment.distance(spot) < margin)
+}
+
+fn spots_along(segments: [Segment]) -> List<Spot> {
+  segments.flat_map(segment => List.filled_by(9, step => segment.at(F64(step) / 8.0)))
+}
+
+// The first has no length, so that a dot has one too.
+fn segments_of(path: [Point]) -> List<Segment> {
+  List.filled_by(path.size, at => {
+    Segment { from: Spot.of(path[max(at - 1, 0)]), to: Spot.of(path[at]) }
+  })
+}
+
+fn lines_of(shape: Shape) -> List<Segment> { shape.strokes.flat_map(stroke => segments_of(stroke)) }
+
+fn sides_of(rings: [Ring]) -> List<Segment> {
+  rings.flat_map(ring => segments_of(ring + [ring[0]]))
+}
+
+// Casts a ray to the east.
+fn is_filled(sides: [Segment], spot: Spot) -> Bool {
+  crossed = sides.count(side => {
+    (side.from.y < spot.y) != (side.to.y < spot.y)
+      and spot.x < side.at((spot.y - side.from.y) / (side.to.y - side.from.y)).x
+  })
+
+  crossed % 2 == 1
+}
+
+// Puts a tile's shape in its place on the zoom level's grid, beside those of the other tiles.
+pub fn add_tile(edit whole: Shape, part: Shape, column: Int, row: Int, size: Int) {
+  for ring in part.rings { whole.rings.push(moved(ring, column * size, row * size)) }
+  for stroke in part.strokes { whole.strokes.push(moved(stroke, column * size, row * size)) }
+}
+
+pub fn moved(path: [Point], east: Int, south: Int) -> List<Point> {
+  path.map(point => Point { x: point.x + east, y: point.y + south })
+}
+
+// The places within `reach` of the origin that only one of the shapes fills, apart from those
+// within the margin of the source's shore.
+pub fn wrongly_filled(source: Shape, drawn: Shape, reach: Int, margin: F64) -> List<Spot> {
+  (shore, drawn_sides) = (sides_of(source.rings), sides_of(drawn.rings))
+  var wrong = List<Spot>()
+  for x in -reach..=reach by 2 {
+    for y in -reach..=reach by 2 {
+      spot = Spot { x: F64(x) + 0.01, y: F64(y) + 0.0037 }
+      if is_filled(shore, spot) == is_filled(drawn_sides, spot) { continue }
+      if not is_near(shore, spot, margin) { wrong.push(spot) }
+    }
+  }
+
+  wrong
+}
+
+// The places on the drawn lines that aren't within the margin of a line or a shore of the source.
+pub fn stray(source: Shape, drawn: Shape, margin: F64) -> List<Spot> {
+  course = lines_of(source) + sides_of(source.rings)
+  spots_along(lines_of(drawn)).filter(spot => not is_near(course, spot, margin))
+}
