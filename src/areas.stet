@@ -2,6 +2,7 @@
 import ./bands { Axis }
 import ./geometry { Point, Ring }
 import ./grid { Cell, TileSize }
+import ./shore { Shore }
 
 // Clips rings to each band that they reach. A ring comes back into a band through the edge that it
 // left by, so joining its sections in order closes each gap along that edge.
@@ -74,6 +75,13 @@ fn normalize(take rings: List<Ring>, size: TileSize) -> List<Ring> {
   rings
 }
 
+// Each point of these rings is a real corner. One that's listed only once can't be cancelled, so
+// the whole shore is seldom needed.
+fn fills_anything(rings: [Ring]) -> Bool {
+  first = rings.first() else return false
+  rings.sum(ring => ring.count(corner => corner == first[0])) == 1 or not Shore.of(rings).is_empty()
+}
+
 // Visits each tile that the area fills any of, with rings that are measured from its corner.
 pub fn cut(rings: [Ring], size: TileSize, visit: fn(Cell, List<Ring>)) {
   for row, strip in clip_to_bands(rings, :y, size) {
@@ -82,7 +90,7 @@ pub fn cut(rings: [Ring], size: TileSize, visit: fn(Cell, List<Ring>)) {
       cell = Cell { column, row }
       local: List<Ring> = by_column[column].map(ring => ring.map(point => cell.local(point, size)))
       fill = normalize(local, size)
-      if not fill.is_empty() { visit(cell, fill) }
+      if fills_anything(fill) { visit(cell, fill) }
     }
   }
 }

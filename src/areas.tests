@@ -1,4 +1,5 @@
 import ./samples { NearPairs, distance_to_segment, near_points, points }
+import ./viewer
 
 fn tiles_of(rings: [Ring], size: TileSize) -> Map<Cell, List<Ring>> {
   var tiles = Map<Cell, List<Ring>>()
@@ -26,6 +27,12 @@ test "a tile inside an island or a bay has no sea" {
   bay = points([(0, 0), (30, 0), (30, 8), (8, 8), (8, 22), (30, 22), (30, 30), (0, 30)])
   expect not tiles_of([sea, island], 10).has(Cell { column: 1, row: 1 })
   expect not tiles_of([bay], 10).has(Cell { column: 1, row: 1 })
+}
+
+test "a tile in which the rings cancel isn't visited" (rings: samples.CoarseRings) {
+  for _, fill in tiles_of(samples.coarse_rings(rings), each(6, 7, 100)) {
+    expect viewer.is_visible(geometry.Shape { rings: fill })
+  }
 }
 
 fn sides(rings: [Ring]) -> List<(Point, Point)> {

@@ -114,6 +114,12 @@ fn check_drawn(tiles: Map<(Int, Cell), Found>, source: Feature) {
     (wanted, drawn) = (shape_at_zoom(source.shape, zoom), drawn_at_zoom(tiles, source.id, zoom))
     expect viewer.wrongly_filled(wanted, drawn, 28 >> (max_zoom - zoom), margin) == []
     expect viewer.stray(wanted, drawn, margin) == []
+    expect viewer.is_visible(drawn)
+
+    // Only an ordinary area may lose a part that's too thin to fill.
+    if source.kind is :shelter | :hazard or source.shape.rings.is_empty() {
+      expect viewer.missing(wanted, drawn, margin) == []
+    }
   }
 }
 
@@ -167,6 +173,20 @@ test "at the tightest limit, shelters and hazards are in place at every zoom" (s
       }
     }
   }
+}
+
+test "at the tightest limit, every part of a shelter or a hazard is drawn" (
+  crowd: Scene,
+  figure: Figure,
+) {
+  warning = Feature { id: 8, kind: each(:shelter, :hazard), importance: -1, shape: figure.shape() }
+  check_drawn(read_back(features_of(crowd) + [warning], 2), warning)
+}
+
+test "a small hazard whose rings cancel when zoomed out is still drawn" {
+  shape = Figure.moat([(0, 2), (0, 0), (-2, 0)]).shape()
+  hazard = Feature { id: 0, kind: :hazard, importance: 0, shape }
+  check_drawn(read_back([hazard], 2), hazard)
 }
 
 test "a tile fits or is flagged, and lists just what it lacks" (scene: Scene) {

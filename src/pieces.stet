@@ -3,6 +3,7 @@ import ./areas
 import ./features { Feature }
 import ./geometry { Ring, Shape, Stroke }
 import ./grid { Cell, Run, TileSize }
+import ./shore { Shore }
 import ./simplify { Halvings, Tolerance }
 import ./strokes
 
@@ -21,10 +22,10 @@ fn strokes_by_cell(all_strokes: [Stroke], size: TileSize) -> Map<Cell, List<Stro
   by_cell
 }
 
-// Leaves out the strokes that only trace a filled area.
+// Leaves out the strokes that only trace the edge of filled ground.
 fn strokes_beyond(fill: [Ring], take candidates: List<Stroke>) -> List<Stroke> {
-  corners = Set.of(fill.flat_map(ring => ring))
-  candidates.retain(stroke => stroke.any(point => not corners.has(point)))
+  shore = Shore.of(fill)
+  candidates.retain(stroke => not shore.has(stroke))
   candidates
 }
 

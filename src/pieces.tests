@@ -1,5 +1,6 @@
 import ./features { Kind }
 import ./samples { NearPairs, near_points, points }
+import ./viewer
 
 fn area(kind: Kind, ring: Ring) -> Feature {
   Feature { id: 1, kind, importance: 0, shape: Shape { rings: [ring] } }
@@ -32,6 +33,40 @@ test "a hazard's thin arm still shows in the next tile" {
     run: Run.of(Cell { column: 1, row: 0 }),
     shape: Shape { strokes: [points([(0, 3), (5, 3), (0, 3)])] },
   }
+}
+
+fn drawn_by(kind: Kind, shape: Shape, halvings: Halvings, size: TileSize) -> Shape {
+  var whole = Shape {}
+  for piece in cut(Feature { id: 1, kind, importance: 0, shape }, halvings, 1, size) {
+    for column in piece.run.first_column..=piece.run.last_column {
+      viewer.add_tile(edit whole, piece.shape, column, piece.run.row, size)
+    }
+  }
+
+  whole
+}
+
+test "a hazard's thin arm shows, even if it ends at a corner of the filled part" {
+  // The arm closes the mouth of a U, from 3,1 to 8,1.
+  ring = points([(1, 1), (8, 1), (3, 1), (3, 6), (8, 6), (8, 1), (9, 1), (9, 8), (1, 8)])
+  shape = Shape { rings: [ring] }
+  expect viewer.missing(shape, drawn_by(each(:hazard, :shelter), shape, 0, 10), 0.001) == []
+}
+
+test "a moat whose two banks round to the same ring becomes a line" {
+  outer = points([(2, 2), (15, 2), (15, 15), (2, 15)])
+  inner = points([(3, 3), (14, 3), (14, 14), (3, 14)])
+  bank = points([(1, 1), (7, 1), (7, 7), (1, 7), (1, 1)])
+  expect drawn_by(each(:hazard, :lake), Shape { rings: [outer, inner] }, 1, 10)
+    == Shape { strokes: [bank, bank] }
+}
+
+test "all of a hazard's outline shows, however its sides overlap" (rings: samples.CoarseRings) {
+  shape = Shape { rings: samples.coarse_rings(rings) }
+  drawn = drawn_by(:hazard, shape, 0, each(6, 7, 12, 100))
+  expect viewer.missing(shape, drawn, 1.0) == []
+  expect viewer.stray(shape, drawn, 1.0) == []
+  expect viewer.wrongly_filled(shape, drawn, 19, 1.0) == []
 }
 
 test "a hazard is in a tile at each of its corners, at any zoom and tolerance" (pairs: NearPairs) {

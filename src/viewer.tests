@@ -81,3 +81,44 @@ pub fn stray(source: Shape, drawn: Shape, margin: F64) -> List<Spot> {
   course = lines_of(source) + sides_of(source.rings)
   spots_along(lines_of(drawn)).filter(spot => not is_near(course, spot, margin))
 }
+
+// Splits a side at each grid point, since only there can another begin to overlap it.
+fn Segment.parts(self) -> List<Segment> {
+  (some(across), some(down)) =
+    ((@to.x - @from.x).to_int(), (@to.y - @from.y).to_int()) else panic("a side ends on the grid")
+  steps = across.gcd(down)
+  List.filled_by(steps, step => {
+    Segment { from: @at(F64(step) / F64(steps)), to: @at(F64(step + 1) / F64(steps)) }
+  })
+}
+
+// Whether the ground is filled on just one side, at a place where no other side is likely to cross.
+fn Segment.divides(self, sides: [Segment]) -> Bool {
+  probe = @at(0.318309)
+  (dx, dy) = (1e-8 * (@from.y - @to.y), 1e-8 * (@to.x - @from.x))
+  is_filled(sides, Spot { x: probe.x + dx, y: probe.y + dy })
+    != is_filled(sides, Spot { x: probe.x - dx, y: probe.y - dy })
+}
+
+fn real_shore(sides: [Segment]) -> List<Segment> {
+  sides.flat_map(side => side.parts()).filter(part => part.divides(sides))
+}
+
+pub fn is_shore(rings: [Ring], from: Point, to: Point) -> Bool {
+  sides = sides_of(rings)
+  Segment { from: Spot.of(from), to: Spot.of(to) }.parts().all(part => part.divides(sides))
+}
+
+// Whether a viewer that fills rings, but doesn't outline them, would show anything.
+pub fn is_visible(drawn: Shape) -> Bool {
+  not (drawn.strokes.is_empty() and real_shore(sides_of(drawn.rings)).is_empty())
+}
+
+// The places on the source's lines and outlines that have no drawn line or fill within the margin.
+pub fn missing(source: Shape, drawn: Shape, margin: F64) -> List<Spot> {
+  sides = sides_of(drawn.rings)
+  shown = lines_of(drawn) + real_shore(sides)
+  spots_along(lines_of(source) + sides_of(source.rings)).filter(spot => {
+    not is_near(shown, spot, margin) and not is_filled(sides, spot)
+  })
+}
