@@ -7,13 +7,17 @@ import ./address { Address }
 import ./archive { Archive }
 import ./build { build_map }
 import ./grid { TileSize }
-import ./index { Entry, Settings, Zoom }
+import ./index { Entry, Index, Settings, Zoom }
 import ./input
 import ./reports
 import ./simplify { Tolerance }
 import ./sketch { Width }
 import ./thinning { SizeLimit }
 import ./wire
+
+// No file changes, except by saving a whole map that has just been built.
+claim before io.save(_, bytes, _) { last build_map returned packed and bytes == packed.bytes }
+claim never uses files except [files.read, io.save]
 
 // Cuts roads, lakes and sights into map tiles that work offline.
 type Command =
@@ -51,7 +55,35 @@ fn complain(exit: Exit, message: Str) -> u8 {
   io.report(exit.code, "tourtiles: {system.unquoted_line(message)}")
 }
 
+fn warn_of_oversized(contents: Index) -> u8 {
+  claim every warning in reports.oversized(contents) { complain(message: warning) called }
+  claim result == if reports.oversized(contents).is_empty() { 0 } else { 4 }
+
+  warnings = reports.oversized(contents)
+  for warning in warnings { _ = complain(:oversized, warning) }
+  if warnings.is_empty() { Exit.done.code } else { Exit.oversized.code }
+}
+
 fn run_build(source: cli.FileOrDash, options: BuildOptions) -> u8 {
+  // The map is built from all that was read, with the options that were given.
+  claim before build_map(sources, settings) {
+    last input.parse returned parsed
+      and sources == parsed
+      and (settings.max_zoom, settings.tile_size) == (options.max_zoom, options.tile_size)
+      and (settings.tolerance, settings.limit) == (options.tolerance, options.limit)
+  }
+
+  // Once it's saved, its oversized tiles are reported, and they decide the exit code.
+  claim before warn_of_oversized(contents) {
+    last build_map returned packed and contents == packed.index
+  }
+
+  claim if succeeds {
+    after io.save(_, _, _) returned _ {
+      any warn_of_oversized returned code { code == result }
+    }
+  }
+
   if source.path() is some(path) and io.is_same_file(path, options.out.path()) {
     return cli.report(cli.invalid("tourtiles", "--out is the input"))
   }
@@ -66,6 +98,8 @@ fn run_build(source: cli.FileOrDash, options: BuildOptions) -> u8 {
 
   io.save(options.out.path(), packed.bytes) catch e { return complain(:write_failed, "{e}") }
 
+  // The warnings come first, since the program ends if it can't print the summary.
+  code = warn_of_oversized(packed.index)
   Console.print("wrote {packed.bytes.size} bytes: {reports.totals(packed.index)}")
   if packed.dropped_count > 0 {
     Console.print(
@@ -73,8 +107,6 @@ fn run_build(source: cli.FileOrDash, options: BuildOptions) -> u8 {
     )
   }
 
-  var code = Exit.done.code
-  for warning in reports.oversized(packed.index) { code = complain(:oversized, warning) }
   code
 }
 

@@ -21,11 +21,26 @@ pub fn totals(contents: Index) -> Text {
   "{tiles} at zooms 0 to {contents.settings.max_zoom}, stored as {distinct} distinct"
 }
 
-// A warning for each entry that's over the size limit.
+// This spells out the tile's name itself, so that a slip in `place` can't pass for right.
+spec fn warning_for(entry: Entry, size: Int, limit: Int) -> [u8] {
+  (first, last) = (entry.run.first_column, entry.run.last_column)
+  range = if first < last { "..{last}".bytes } else { "".bytes }
+  "tile {entry.zoom}/{first}".bytes
+    + range
+    + "/{entry.run.row}".bytes
+    + " is over the limit of {limit} bytes: its shelters and hazards take {size}".bytes
+}
+
 pub fn oversized(contents: Index) -> List<Text> {
-  claim result.size == contents.entries.count(entry => {
+  // Each entry that's over the limit has a warning with its own place and size, and no other does.
+  spec over = contents.entries.filter(entry => {
     contents.stored[entry.stored].size > contents.settings.limit
   })
+
+  claim result.size == over.size
+  claim every at, entry in over {
+    result[at] == warning_for(entry, contents.stored[entry.stored].size, contents.settings.limit)
+  }
 
   contents.entries.filter(entry => contents.is_oversized(entry)).map(entry => {
     size = contents.stored[entry.stored].size

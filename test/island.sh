@@ -19,3 +19,9 @@ code=0
 test "$code" = 4
 grep -F 'tile 0/0/0 is over the limit of 5 bytes' warnings
 "$PROGRAM" inspect island.map 0/0/0 | grep -x 'shelter 3, importance 0'
+
+# The warning isn't lost when nobody reads the summary. The input waits until the reader has gone.
+mkfifo input
+"$PROGRAM" build - -o island.map --max-zoom 0 --limit 5 < input 2> warnings |
+  { exec <&-; cat island.jsonl > input; }
+grep -F 'tile 0/0/0 is over the limit of 5 bytes' warnings
