@@ -1,30 +1,86 @@
 // The one file that holds a whole map: a header, the index, and a body of tiles and omissions.
 import crc
 import io
-import ./features { Feature }
 import ./grid { Run }
 import ./index { Block, Entry, Index, Settings, Zoom }
 import ./omissions { Omissions }
 import ./pool { Pool }
+import ./thinning { Thinned }
 import ./tile { Tile }
 import ./wire { Damaged }
 
 const magic = "TOURMAP1"
 const header_size = 20
 
-// A map that's being put together.
-pub type Writer { settings: Settings, tiles: Pool, entries: List<Entry>, omitted: Omissions }
+// A map that's being put together. `added` has the tile of each entry.
+pub type Writer {
+  pub readonly settings: Settings,
+  pub readonly entries: List<Entry> = [],
+  pub readonly added: ProofOnly<List<Thinned>> = proof_only([]),
+  tiles: Pool = Pool.new(),
+  omitted: Omissions = Omissions.new(),
+}
+  claim @added.size == @entries.size
+  claim every at, entry in @entries {
+    entry.stored < @tiles.items.size and @tiles.items[entry.stored] == @added[at].bytes
+  }
+  claim every at, thinned in @added { @omitted.ids(at) == thinned.dropped.map(goes => goes.id) }
+  claim every at: Int { at < @added.size or @omitted.ids(at).is_empty() }
 
-pub fn Writer.new(settings: Settings) -> Writer {
-  Writer { settings, tiles: Pool.new(), entries: [], omitted: Omissions.new() }
+pub fn Writer.new(settings: Settings) -> Writer { Writer { settings } }
+
+pub fn Writer.add(edit self, zoom: Zoom, run: Run, thinned: Thinned) {
+  claim @settings == old @settings and @added == old @added + [thinned]
+  claim @entries.last() is some(entry)
+    and entry.zoom == zoom
+    and entry.run == run
+    and @entries == old @entries + [entry]
+
+  for at, feature in thinned.dropped {
+    invariant @omitted.ids(@entries.size) == thinned.dropped[..at].map(goes => goes.id)
+    invariant every other: Int {
+      other == @entries.size or @omitted.ids(other) == (old @omitted).ids(other)
+    }
+
+    @omitted.add(@entries.size, feature)
+  }
+
+  @entries.push(Entry { zoom, run, stored: @tiles.add(thinned.bytes) })
+  @added = proof_only(@added + [thinned])
 }
 
-pub fn Writer.add(edit self, zoom: Zoom, run: Run, bytes: [u8], dropped: [Feature]) {
-  for feature in dropped { @omitted.add(@entries.size, feature) }
-  @entries.push(Entry { zoom, run, stored: @tiles.add(bytes) })
+// Whether the block of a body has just these bytes.
+spec fn holds(body: [u8], block: Block, bytes: [u8]) -> Bool {
+  block.offset + block.size <= body.size and body[block.offset..block.offset + block.size] == bytes
 }
 
-pub data Packed { bytes: List<u8>, index: Index, dropped_count: Size }
+// A finished map. `bytes` is the file, and `tiles` has the tile of each entry of its index.
+pub type Packed {
+  pub readonly bytes: List<u8>,
+  pub readonly index: Index,
+  pub readonly dropped_count: Size,
+  pub readonly tiles: ProofOnly<List<Thinned>>,
+  body: ProofOnly<List<u8>>,
+  omitted: ProofOnly<Omissions>,
+}
+  // The file is a header, which gives the index's size, and then the index and the body.
+  claim @bytes.size >= header_size and @bytes[header_size..] == @index.encode() + @body
+  claim little_endian(@bytes[8..16]) == @index.encode().size
+  // Each entry leads to its own tile's bytes.
+  claim @tiles.size == @index.entries.size
+  claim every at, entry in @index.entries {
+    entry.stored < @index.stored.size
+      and holds(@body, @index.stored[entry.stored], @tiles[at].bytes)
+  }
+  // Identical tiles are stored once.
+  claim every at, entry in @index.entries {
+    every stored, block in @index.stored {
+      if holds(@body, block, @tiles[at].bytes) { stored == entry.stored }
+    }
+  }
+  // The file lists just what was dropped from each entry.
+  claim holds(@body, @index.omissions, @omitted.encode())
+  claim every at, thinned in @tiles { @omitted.ids(at) == thinned.dropped.map(goes => goes.id) }
 
 fn append_block(edit body: List<u8>, bytes: [u8]) -> Block {
   block = Block.of(bytes, body.size)
@@ -33,9 +89,19 @@ fn append_block(edit body: List<u8>, bytes: [u8]) -> Block {
 }
 
 pub fn Writer.finish(self) -> Packed {
+  claim result.index.settings == @settings and result.index.entries == @entries
+  claim result.tiles == @added
+
   var body = List<u8>(), stored = List<Block>()
-  for bytes in @tiles.items { stored.push(append_block(edit body, bytes)) }
+  for done, bytes in @tiles.items {
+    invariant stored.size == done
+    invariant every at, block in stored { holds(body, block, @tiles.items[at]) }
+
+    stored.push(append_block(edit body, bytes))
+  }
+
   omitted = append_block(edit body, @omitted.encode())
+  prove every at, block in stored { holds(body, block, @tiles.items[at]) }
   contents = Index { settings: @settings, stored, omissions: omitted, entries: @entries }
   index_bytes = contents.encode()
 
@@ -43,9 +109,12 @@ pub fn Writer.finish(self) -> Packed {
   header.put_le64(u64(index_bytes.size))
   header.put_le32(crc.crc32(0, index_bytes))
   Packed {
+    body: proof_only(body),
     bytes: header + index_bytes + body,
     index: contents,
     dropped_count: @omitted.feature_count(),
+    tiles: proof_only(@added),
+    omitted: proof_only(@omitted),
   }
 }
 

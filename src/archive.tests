@@ -1,8 +1,9 @@
 import system { FakeDisk }
-import ./features { Label, Property }
+import ./features { Feature, Label, Property }
 import ./geometry { Shape }
 import ./grid { Cell }
 import ./samples { points }
+import ./thinning { fit }
 
 with Fs, Disk, FileInfo, FileControl = FakeDisk.new()
 
@@ -19,9 +20,9 @@ const mill = Feature {
 
 fn sample() -> Packed {
   var writer = Writer.new(Settings { max_zoom: 1, tile_size: 10, tolerance: 1, limit: 10 })
-  writer.add(0, Run.of(Cell { column: 0, row: 0 }), tile.encode([sea]), [mill])
-  writer.add(1, Run { row: -1, first_column: -2, last_column: 5 }, tile.encode([sea]), [])
-  writer.add(1, Run.of(Cell { column: 0, row: 0 }), tile.encode([mill]), [])
+  writer.add(0, Run.of(Cell { column: 0, row: 0 }), fit([sea, mill], 10))
+  writer.add(1, Run { row: -1, first_column: -2, last_column: 5 }, fit([sea], 10))
+  writer.add(1, Run.of(Cell { column: 0, row: 0 }), fit([mill], 99))
   writer.finish()
 }
 

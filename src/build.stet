@@ -58,8 +58,7 @@ pub fn build_map(sources: [Feature], settings: Settings) -> Packed {
     for row in by_row.keys().sorted() {
       for group in group_tiles(row, by_row[row], sources) {
         if group.contents.is_empty() { continue }
-        thinned = thinning.fit(group.contents, settings.limit)
-        writer.add(zoom, group.run, thinned.bytes, thinned.dropped)
+        writer.add(zoom, group.run, thinning.fit(group.contents, settings.limit))
       }
     }
   }

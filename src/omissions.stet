@@ -4,16 +4,27 @@ import ./wire { Damaged, Reader }
 
 // A feature is often dropped from many tiles, so its label is kept once.
 pub type Omissions { labels: Map<Id, Label>, ids_by_entry: Map<Int, List<Id>> }
+  claim every id, label in @labels { label.id == id }
+
+// The ids that are listed for an entry of the index.
+pub spec fn Omissions.ids(self, entry: Int) -> [Id] {
+  if @ids_by_entry.get(entry) is some(ids) { ids } else { [] }
+}
 
 pub fn Omissions.new() -> Omissions { Omissions { labels: Map(), ids_by_entry: Map() } }
 
 // `entry` is a position in the index.
 pub fn Omissions.add(edit self, entry: Size, feature: Feature) {
+  claim @ids(entry) == (old self).ids(entry) + [feature.id]
+  claim every other: Int { other == entry or @ids(other) == (old self).ids(other) }
+
   if not @labels.has(feature.id) { @labels[feature.id] = feature.label() }
   @ids_by_entry.get_or_insert(entry, []).push(feature.id)
 }
 
 pub fn Omissions.dropped_from(self, entry: Size) -> List<Label> {
+  claim result.map(label => label.id) == @ids(entry)
+
   ids = @ids_by_entry.get(entry) else return []
   ids.map(id => @labels[id])
 }

@@ -5,7 +5,28 @@ import ./tile
 // In bytes. A tile with nothing in it takes two.
 pub type SizeLimit = Int where it >= 2
 
-pub data Thinned { bytes: List<u8>, kept: List<Feature>, dropped: List<Feature> }
+// A tile that's ready to store. A map takes no other kind, so these rules hold for all of its
+// tiles.
+pub type Thinned {
+  pub readonly limit: SizeLimit,
+  pub readonly bytes: List<u8>,
+  pub readonly kept: List<Feature>,
+  pub readonly dropped: List<Feature>,
+}
+  // The tile holds just what's kept.
+  claim @bytes == tile.encode(@kept)
+  // No shelter or warning is dropped.
+  claim every goes in @dropped { goes.kind is not :shelter | :hazard }
+  // Nothing else stays while something more important goes.
+  claim every stays in @kept {
+    stays.kind is :shelter | :hazard
+      or every goes in @dropped { goes.importance <= stays.importance }
+  }
+  // A tile is over the limit only if it has nothing left that may be dropped.
+  claim @bytes.size <= @limit or every stays in @kept { stays.kind is :shelter | :hazard }
+  // Nothing is dropped from a tile that fits, and dropping stops as soon as it does.
+  claim @dropped.is_empty() or tile.encode(@kept + @dropped).size > @limit
+  claim if @dropped.first() is some(next) { tile.encode(@kept + [next]).size > @limit }
 
 // Lower comes first. Ties go by id, so that neighbouring tiles make the same choice.
 fn priority(feature: Feature) -> (Bool, Int, Int) {
@@ -28,8 +49,9 @@ fn count_fitting(ranked: [Feature], required: Size, limit: SizeLimit) -> Size {
 }
 
 pub fn fit(take contents: List<Feature>, limit: SizeLimit) -> Thinned {
-  // The tile holds just what's kept, and all the rest is listed as dropped.
-  claim result.bytes == tile.encode(result.kept)
+  claim result.limit == limit
+
+  // All that isn't kept is listed as dropped.
   claim is_permutation(result.kept + result.dropped, old contents)
 
   // No traveler loses a shelter or a warning.
@@ -37,21 +59,8 @@ pub fn fit(take contents: List<Feature>, limit: SizeLimit) -> Thinned {
     if feature.kind is :shelter | :hazard { result.kept.has(feature) }
   }
 
-  // Nothing else stays while something more important goes.
-  claim every stays in result.kept {
-    stays.kind is :shelter | :hazard
-      or every goes in result.dropped { goes.importance <= stays.importance }
-  }
-
-  // A tile is over the limit only if it has nothing left that may be dropped.
-  claim result.bytes.size <= limit
-    or every stays in result.kept { stays.kind is :shelter | :hazard }
-
-  // Dropping stops as soon as the tile fits.
-  claim if result.dropped.first() is some(next) { tile.encode(result.kept + [next]).size > limit }
-
   contents.sort_by(priority)
   essential = contents.find_where(feature => not feature.kind.is_essential) else contents.size
   dropped = contents.split_off(count_fitting(contents, essential, limit))
-  Thinned { bytes: tile.encode(contents), kept: contents, dropped }
+  Thinned { limit, bytes: tile.encode(contents), kept: contents, dropped }
 }
