@@ -20,7 +20,9 @@ pub type Writer {
   tiles: Pool = Pool.new(),
   omitted: Omissions = Omissions.new(),
 }
+  claim index.are_in_order(@entries)
   claim @added.size == @entries.size
+    and every thinned in @added { thinned.limit == @settings.limit }
   claim every at, entry in @entries {
     entry.stored < @tiles.items.size and @tiles.items[entry.stored] == @added[at].bytes
   }
@@ -30,6 +32,8 @@ pub type Writer {
 pub fn Writer.new(settings: Settings) -> Writer { Writer { settings } }
 
 pub fn Writer.add(edit self, zoom: Zoom, run: Run, thinned: Thinned) {
+  proved require thinned.limit == @settings.limit
+  proved require every entry in @entries { entry.is_before(zoom, run.row, run.first_column) }
   claim @settings == old @settings and @added == old @added + [thinned]
   claim @entries.last() is some(entry)
     and entry.zoom == zoom
@@ -66,8 +70,11 @@ pub type Packed {
   // The file is a header, which gives the index's size, and then the index and the body.
   claim @bytes.size >= header_size and @bytes[header_size..] == @index.encode() + @body
   claim little_endian(@bytes[8..16]) == @index.encode().size
-  // Each entry leads to its own tile's bytes.
+  // No tile has two entries, and each was thinned to the limit that the index gives.
+  claim index.are_in_order(@index.entries)
   claim @tiles.size == @index.entries.size
+  claim every thinned in @tiles { thinned.limit == @index.settings.limit }
+  // Each entry leads to its own tile's bytes.
   claim every at, entry in @index.entries {
     entry.stored < @index.stored.size
       and holds(@body, @index.stored[entry.stored], @tiles[at].bytes)

@@ -1,21 +1,79 @@
 // Turns features into a map: at each zoom it cuts them up, and then thins and stores each tile.
 import ./archive { Packed, Writer }
 import ./features { Feature }
-import ./grid { Run }
-import ./index { Settings, Zoom }
+import ./grid { Cell }
+import ./grouping { Group, Placed, go_east, group_tiles, is_grouped, is_part, is_placed, is_rising }
+import ./index { Entry, Settings, Zoom }
 import ./pieces { Piece }
-import ./thinning
+import ./thinning { Thinned }
 
-// `source` is the position of the piece's feature.
-data Placed { source: Size, piece: Piece }
+// Whether cutting up the sources puts this part in this tile.
+spec fn is_cut(
+  part: Feature,
+  sources: [Feature],
+  settings: Settings,
+  zoom: Zoom,
+  cell: Cell,
+) -> Bool {
+  zoom <= settings.max_zoom and any source in sources {
+    any piece in pieces_at(source, zoom, settings) { is_part(part, source, piece, cell) }
+  }
+}
+
+// Whether this tile of a map shows the part, or lists it as left out.
+spec fn is_accounted_for(
+  part: Feature,
+  entries: [Entry],
+  tiles: [Thinned],
+  zoom: Zoom,
+  cell: Cell,
+) -> Bool {
+  any at, entry in entries {
+    entry.covers(zoom, cell)
+      and at < tiles.size
+      and (tiles[at].kept.has(part) or tiles[at].dropped.has(part))
+  }
+}
+
+fn pieces_at(source: Feature, zoom: Zoom, settings: Settings) -> List<Piece> {
+  require zoom <= settings.max_zoom
+
+  pieces.cut(source, settings.max_zoom - zoom, settings.tolerance, settings.tile_size)
+}
+
+spec fn is_filed(item: Placed, by_row: Map<Int, List<Placed>>, row: Int) -> Bool {
+  by_row.get(row) is some(placed) and placed.has(item)
+}
 
 fn pieces_by_row(sources: [Feature], zoom: Zoom, settings: Settings) -> Map<Int, List<Placed>> {
   require zoom <= settings.max_zoom
+  claim every item: Placed, row: Int {
+    is_filed(item, result, row)
+      == (item.piece.run.row == row
+        and item.source < sources.size
+        and pieces_at(sources[item.source], zoom, settings).has(item.piece))
+  }
 
-  halvings = settings.max_zoom - zoom
   var by_row = Map<Int, List<Placed>>()
   for source, feature in sources {
-    for piece in pieces.cut(feature, halvings, settings.tolerance, settings.tile_size) {
+    invariant every item: Placed, row: Int {
+      is_filed(item, by_row, row)
+        == (item.piece.run.row == row
+          and item.source < source
+          and pieces_at(sources[item.source], zoom, settings).has(item.piece))
+    }
+
+    spec earlier = by_row
+    cut = pieces_at(feature, zoom, settings)
+    for done, piece in cut {
+      invariant every item: Placed, row: Int {
+        is_filed(item, by_row, row)
+          == (is_filed(item, earlier, row)
+            or (item.piece.run.row == row
+              and item.source == source
+              and cut[..done].has(item.piece)))
+      }
+
       by_row.get_or_insert(piece.run.row, []).push(Placed { source, piece })
     }
   }
@@ -23,44 +81,112 @@ fn pieces_by_row(sources: [Feature], zoom: Zoom, settings: Settings) -> Map<Int,
   by_row
 }
 
-// Tiles that have the same contents.
-data Group { run: Run, contents: List<Feature> = [] }
+spec fn is_written(part: Feature, writer: Writer, zoom: Zoom, cell: Cell) -> Bool {
+  is_accounted_for(part, writer.entries, writer.added, zoom, cell)
+}
 
-// Splits a row wherever a piece starts or ends. Groups that are in a gap have no contents.
-fn group_tiles(row: Int, placed: [Placed], sources: [Feature]) -> List<Group> {
-  var starts =
-    placed.flat_map(item => [item.piece.run.first_column, item.piece.run.last_column + 1])
-  starts.sort()
-  starts.dedup()
-
-  var groups = List<Group>()
-  for at in 1..starts.size {
-    groups.push(Group {
-      run: Run { row, first_column: starts[at - 1], last_column: starts[at] - 1 },
-    })
+fn add_row(edit writer: Writer, zoom: Zoom, row: Int, take groups: List<Group>) {
+  proved require go_east(groups, row)
+  proved require every entry in writer.entries {
+    entry.zoom < zoom or (entry.zoom == zoom and entry.run.row < row)
   }
 
-  for item in placed {
-    first = starts.partition_point(column => column < item.piece.run.first_column)
-    end = starts.partition_point(column => column <= item.piece.run.last_column)
-    for edit group in groups[first..end] {
-      group.contents.push(sources[item.source].with_shape(item.piece.shape))
+  claim writer.settings == old writer.settings
+  claim every entry in writer.entries {
+    entry.zoom < zoom or (entry.zoom == zoom and entry.run.row <= row)
+  }
+
+  claim every part: Feature, level: Zoom, cell: Cell {
+    is_written(part, writer, level, cell)
+      == (is_written(part, old writer, level, cell)
+        or (level == zoom and is_grouped(part, groups, cell)))
+  }
+
+  for done, group in take groups {
+    invariant writer.settings == old writer.settings
+    invariant every entry in writer.entries {
+      entry.zoom < zoom or (entry.zoom == zoom and entry.run.row <= row)
+    }
+
+    invariant every entry in writer.entries {
+      every later in done..old groups.size {
+        entry.is_before(zoom, row, (old groups)[later].run.first_column)
+      }
+    }
+
+    invariant every part: Feature, level: Zoom, cell: Cell {
+      is_written(part, writer, level, cell)
+        == (is_written(part, old writer, level, cell)
+          or (level == zoom and is_grouped(part, (old groups)[..done], cell)))
+    }
+
+    if group.contents.is_empty() { continue }
+    writer.add(zoom, group.run, thinning.fit(group.contents, writer.settings.limit))
+  }
+}
+
+fn add_zoom(edit writer: Writer, zoom: Zoom, sources: [Feature]) {
+  require zoom <= writer.settings.max_zoom
+  proved require every entry in writer.entries { entry.zoom < zoom }
+  claim writer.settings == old writer.settings
+  claim every entry in writer.entries { entry.zoom <= zoom }
+  claim every part: Feature, level: Zoom, cell: Cell {
+    is_written(part, writer, level, cell)
+      == (is_written(part, old writer, level, cell)
+        or (level == zoom and is_cut(part, sources, writer.settings, zoom, cell)))
+  }
+
+  by_row = pieces_by_row(sources, zoom, writer.settings)
+  prove every source, feature in sources {
+    every piece in pieces_at(feature, zoom, writer.settings) {
+      is_filed(Placed { source, piece }, by_row, piece.run.row)
     }
   }
 
-  groups
+  prove every part: Feature, cell: Cell {
+    is_cut(part, sources, writer.settings, zoom, cell)
+      == (by_row.get(cell.row) is some(placed) and is_placed(part, placed, sources, cell))
+  }
+
+  rows = by_row.keys().sorted()
+  prove is_rising(rows)
+  for done, row in rows {
+    invariant writer.settings == old writer.settings
+    invariant every entry in writer.entries {
+      entry.zoom < zoom or (entry.zoom == zoom and done > 0 and entry.run.row <= rows[done - 1])
+    }
+
+    invariant every part: Feature, level: Zoom, cell: Cell {
+      is_written(part, writer, level, cell)
+        == (is_written(part, old writer, level, cell)
+          or (level == zoom
+            and rows[..done].has(cell.row)
+            and is_cut(part, sources, writer.settings, zoom, cell)))
+    }
+
+    add_row(edit writer, zoom, row, group_tiles(row, by_row[row], sources))
+  }
 }
 
 pub fn build_map(sources: [Feature], settings: Settings) -> Packed {
+  claim result.index.settings == settings
+
+  // Each piece is in every tile of its run, or is listed as left out of it. Nothing else is.
+  claim every part: Feature, zoom: Zoom, cell: Cell {
+    is_accounted_for(part, result.index.entries, result.tiles, zoom, cell)
+      == is_cut(part, sources, settings, zoom, cell)
+  }
+
   var writer = Writer.new(settings)
-  for zoom in 0..=settings.max_zoom {
-    by_row = pieces_by_row(sources, zoom, settings)
-    for row in by_row.keys().sorted() {
-      for group in group_tiles(row, by_row[row], sources) {
-        if group.contents.is_empty() { continue }
-        writer.add(zoom, group.run, thinning.fit(group.contents, settings.limit))
-      }
+  for zoom in 0..settings.max_zoom + 1 {
+    invariant writer.settings == settings
+    invariant every entry in writer.entries { entry.zoom < zoom }
+    invariant every part: Feature, level: Zoom, cell: Cell {
+      is_written(part, writer, level, cell)
+        == (level < zoom and is_cut(part, sources, settings, level, cell))
     }
+
+    add_zoom(edit writer, zoom, sources)
   }
 
   writer.finish()

@@ -23,9 +23,29 @@ pub data Entry { zoom: Zoom, run: Run, stored: Size }
 
 pub fn Entry.covers(self, zoom: Zoom, cell: Cell) -> Bool { @zoom == zoom and @run.has(cell) }
 
+// Entries go by zoom, then by row, and then by column.
+pub spec fn Entry.is_before(self, zoom: Int, row: Int, column: Int) -> Bool {
+  if @zoom != zoom { return @zoom < zoom }
+  if @run.row != row { @run.row < row } else { @run.last_column < column }
+}
+
+// So no two of them cover the same tile.
+pub spec fn are_in_order(entries: [Entry]) -> Bool {
+  every at, later in entries {
+    every earlier in 0..at {
+      entries[earlier].is_before(later.zoom, later.run.row, later.run.first_column)
+    }
+  }
+}
+
 pub data Index { settings: Settings, stored: List<Block>, omissions: Block, entries: List<Entry> }
 
 pub fn Index.find(self, zoom: Zoom, cell: Cell) -> Entry? {
+  claim (result is none) == not @entries.any(entry => entry.covers(zoom, cell))
+  claim every entry in @entries {
+    if are_in_order(@entries) and entry.covers(zoom, cell) { result == entry }
+  }
+
   @entries.first_where(entry => entry.covers(zoom, cell))
 }
 
