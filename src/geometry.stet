@@ -28,6 +28,7 @@ pub fn sides(ring: Ring) -> List<(Point, Point)> {
 pub fn interpolate(start: Coordinate, end: Coordinate, part: Int, whole: Int) -> Coordinate {
   require 0 <= part <= whole, 1 <= whole <= 2 * max_coordinate
   claim min(start, end) <= result <= max(start, end)
+  claim -whole <= 2 * ((result - start) * whole - (end - start) * part) <= whole
 
   start + (2 * (end - start) * part + whole).floor_div(2 * whole)
 }
