@@ -43,6 +43,10 @@ pub spec fn are_in_row(sections: [Section], row: Int, size: Int) -> Bool {
   }
 }
 
+pub spec fn visits(sections: [Section], point: Point) -> Bool {
+  any section in sections { section.points.has(point) }
+}
+
 // Where a segment meets an edge between bands.
 fn crossing(from: Point, to: Point, axis: Axis, edge: Coordinate) -> Point {
   claim axis.position(result) == edge
@@ -66,6 +70,11 @@ fn add_move(edit sections: List<Section>, band: Int, from: Point, to: Point) {
     if is_chain(old sections, start, from) { is_chain(sections, start, to) }
   }
 
+  claim visits(sections, to)
+  claim every point: Point {
+    if visits(old sections, point) { visits(sections, point) }
+  }
+
   if sections.last()?.band == band {
     sections[sections.size - 1].points.push(to)
   } else {
@@ -78,6 +87,11 @@ fn add_move(edit sections: List<Section>, band: Int, from: Point, to: Point) {
 fn add_segment(edit sections: List<Section>, from: Point, to: Point, axis: Axis, size: TileSize) {
   claim every start: Point {
     if is_chain(old sections, start, from) { is_chain(sections, start, to) }
+  }
+
+  claim from == to or visits(sections, to)
+  claim every point: Point {
+    if visits(old sections, point) { visits(sections, point) }
   }
 
   claim if are_in_own_bands(old sections, axis, size) { are_in_own_bands(sections, axis, size) }
@@ -97,6 +111,11 @@ fn add_segment(edit sections: List<Section>, from: Point, to: Point, axis: Axis,
       are_in_own_bands(sections, axis, size)
     }
 
+    invariant here == from or visits(sections, here)
+    invariant every point: Point {
+      if visits(old sections, point) { visits(sections, point) }
+    }
+
     invariant if axis is :x { min(from.y, to.y) <= here.y <= max(from.y, to.y) }
 
     band = band_ahead(axis.position(here), goal, size)
@@ -111,6 +130,7 @@ fn add_segment(edit sections: List<Section>, from: Point, to: Point, axis: Axis,
 pub fn slice(stroke: Stroke, axis: Axis, size: TileSize) -> List<Section> {
   claim result.size >= 1 and is_chain(result, stroke[0], stroke[stroke.size - 1])
   claim are_in_own_bands(result, axis, size)
+  claim every point in stroke { visits(result, point) }
 
   // Slicing a row into columns takes nothing out of that row.
   claim every row: Int {
@@ -122,6 +142,7 @@ pub fn slice(stroke: Stroke, axis: Axis, size: TileSize) -> List<Section> {
   var sections = List<Section>()
   for at in 1..stroke.size {
     invariant is_chain(sections, stroke[0], stroke[at - 1])
+    invariant every point in stroke[..at] { point == stroke[0] or visits(sections, point) }
 
     add_segment(edit sections, stroke[at - 1], stroke[at], axis, size)
   }

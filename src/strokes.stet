@@ -17,15 +17,21 @@ spec fn Stretch.start(self, size: Int) -> (Int, Int) { @place(0, size) }
 spec fn Stretch.end(self, size: Int) -> (Int, Int) { @place(@points.size - 1, size) }
 
 // A traveler who follows the stretches gets from start to end, and never meets a gap.
-spec fn is_unbroken(stretches: [Stretch], start: Point, end: Point, size: Int) -> Bool {
+pub spec fn is_unbroken(stretches: [Stretch], start: Point, end: Point, size: Int) -> Bool {
   if stretches.size == 0 { return start == end }
   stretches[0].start(size) == (start.x, start.y)
     and stretches[stretches.size - 1].end(size) == (end.x, end.y)
     and every at in 1..stretches.size { stretches[at - 1].end(size) == stretches[at].start(size) }
 }
 
-spec fn Stretch.is_in_tile(self, size: Int) -> Bool {
+pub spec fn Stretch.is_in_tile(self, size: Int) -> Bool {
   every point in @points { 0 <= point.x <= size and 0 <= point.y <= size }
+}
+
+pub spec fn visits(stretches: [Stretch], point: Point, size: Int) -> Bool {
+  any stretch in stretches {
+    any at in 0..stretch.points.size { stretch.place(at, size) == (point.x, point.y) }
+  }
 }
 
 // Returns the stretches in the order that the stroke passes through them.
@@ -35,17 +41,29 @@ pub fn cut(stroke: Stroke, size: TileSize) -> List<Stretch> {
   claim result.size >= 1 and is_unbroken(result, stroke[0], stroke[stroke.size - 1], size)
   claim every stretch in result { stretch.is_in_tile(size) }
 
+  // It takes no shortcut past a bend.
+  claim every point in stroke { visits(result, point, size) }
+
   var stretches = List<Stretch>()
   rows = bands.slice(stroke, :y, size)
   for done, row in rows {
     invariant stretches.size >= done
     invariant is_unbroken(stretches, stroke[0], reached(rows, done), size)
+    invariant every point: Point {
+      if bands.visits(rows[..done], point) { visits(stretches, point, size) }
+    }
+
     invariant every stretch in stretches { stretch.is_in_tile(size) }
 
     columns = bands.slice(row.points, :x, size)
     prove bands.are_in_row(columns, row.band, size)
     for at, column in columns {
       invariant is_unbroken(stretches, stroke[0], reached(columns, at), size)
+      invariant every point: Point {
+        if bands.visits(rows[..done], point) or bands.visits(columns[..at], point) {
+          visits(stretches, point, size)
+        }
+      }
 
       cell = Cell { column: column.band, row: row.band }
       stretches.push(Stretch { cell, points: column.points.map(point => cell.local(point, size)) })
