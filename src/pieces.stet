@@ -5,18 +5,91 @@ import ./geometry { Ring, Shape, Stroke }
 import ./grid { Cell, Run, TileSize }
 import ./shore { Shore }
 import ./simplify { Halvings, Tolerance }
-import ./strokes
+import ./strokes { Stretch }
 
 // The feature draws this shape in each tile of the run. So a sea needs memory for its coast, and
 // hardly any for its open water.
 pub data Piece { run: Run, shape: Shape }
 
+// The route leads from one end of the line to the other with no gap, and each stretch is in its own
+// tile. It passes through every bend of a line that's within the tolerance of this one.
+pub spec fn follows(
+  route: [Stretch],
+  line: Stroke,
+  halvings: Halvings,
+  tolerance: Int,
+  size: Int,
+) -> Bool {
+  any simple: Stroke {
+    simplify.is_faithful(simple, line, halvings, tolerance)
+      and strokes.is_route(route, simple, size)
+  }
+}
+
+// Whether a shape has these points as a line, or as the edge of what it fills.
+pub spec fn traces(shape: Shape, points: Stroke) -> Bool {
+  shape.strokes.has(points) or (not shape.rings.is_empty() and Shore.of(shape.rings).has(points))
+}
+
+spec fn have(pieces: [Piece], cell: Cell, shape: Shape) -> Bool {
+  any piece in pieces { piece.run.has(cell) and piece.shape == shape }
+}
+
+pub spec fn is_drawn(stretch: Stretch, pieces: [Piece]) -> Bool {
+  any piece in pieces {
+    piece.run.has(stretch.cell) and piece.shape.strokes.has(stretch.points)
+  }
+}
+
+pub spec fn is_traced(stretch: Stretch, pieces: [Piece]) -> Bool {
+  any piece in pieces {
+    piece.run.has(stretch.cell) and traces(piece.shape, stretch.points)
+  }
+}
+
+pub spec fn draw_just(pieces: [Piece], route: [Stretch]) -> Bool {
+  every stretch: Stretch { is_drawn(stretch, pieces) == route.has(stretch) }
+}
+
+spec fn is_filed(stretch: Stretch, by_cell: Map<Cell, List<Stroke>>) -> Bool {
+  by_cell.get(stretch.cell) is some(here) and here.has(stretch.points)
+}
+
+// A route along the line is filed. If the line is alone, nothing else is.
+spec fn has_route(
+  by_cell: Map<Cell, List<Stroke>>,
+  line: Stroke,
+  is_alone: Bool,
+  size: Int,
+) -> Bool {
+  any route: List<Stretch> {
+    strokes.is_route(route, line, size)
+      and (every part in route { is_filed(part, by_cell) })
+      and (not is_alone or every part: Stretch { is_filed(part, by_cell) == route.has(part) })
+  }
+}
+
 fn strokes_by_cell(all_strokes: [Stroke], size: TileSize) -> Map<Cell, List<Stroke>> {
+  claim every line in all_strokes { has_route(result, line, all_strokes.size == 1, size) }
+
   var by_cell = Map<Cell, List<Stroke>>()
-  for stroke in all_strokes {
-    for stretch in strokes.cut(stroke, size) {
+  for done, stroke in all_strokes {
+    invariant done > 0 or by_cell.is_empty()
+    invariant every line in all_strokes[..done] {
+      has_route(by_cell, line, all_strokes.size == 1, size)
+    }
+
+    spec earlier = by_cell
+    route = strokes.cut(stroke, size)
+    for at, stretch in route {
+      invariant every part: Stretch {
+        is_filed(part, by_cell) == (is_filed(part, earlier) or route[..at].has(part))
+      }
+
       by_cell.get_or_insert(stretch.cell, []).push(stretch.points)
     }
+
+    prove has_route(by_cell, stroke, all_strokes.size == 1, size)
   }
 
   by_cell
@@ -24,12 +97,27 @@ fn strokes_by_cell(all_strokes: [Stroke], size: TileSize) -> Map<Cell, List<Stro
 
 // Leaves out the strokes that only trace the edge of filled ground.
 fn strokes_beyond(fill: [Ring], take candidates: List<Stroke>) -> List<Stroke> {
+  claim every stroke: Stroke {
+    result.has(stroke) == (candidates.has(stroke) and not Shore.of(fill).has(stroke))
+  }
+
   shore = Shore.of(fill)
   candidates.retain(stroke => not shore.has(stroke))
   candidates
 }
 
+spec fn are_real(pieces: [Piece]) -> Bool {
+  every piece in pieces { piece.run.first_column <= piece.run.last_column }
+}
+
 fn add_piece(edit pieces: List<Piece>, cell: Cell, take shape: Shape) {
+  proved require are_real(pieces)
+  claim are_real(pieces)
+  claim every place: Cell, drawn: Shape {
+    have(pieces, place, drawn)
+      == (have(old pieces, place, drawn) or (place == cell and drawn == shape))
+  }
+
   if pieces.last() is some(last) and last.run.is_followed_by(cell) and last.shape == shape {
     pieces[pieces.size - 1].run.last_column = cell.column
   } else {
@@ -38,14 +126,60 @@ fn add_piece(edit pieces: List<Piece>, cell: Cell, take shape: Shape) {
 }
 
 fn cut_shape(shape: Shape, size: TileSize) -> List<Piece> {
+  claim are_real(result) and (shape.strokes.is_empty() or not result.is_empty())
+  claim every line in shape.strokes {
+    any route: List<Stretch> {
+      strokes.is_route(route, line, size)
+        and (every stretch in route { is_traced(stretch, result) })
+        and (shape != Shape { strokes: [line] } or draw_just(result, route))
+    }
+  }
+
   var pieces = List<Piece>(), unplaced = strokes_by_cell(shape.strokes, size)
+  spec all = unplaced
   areas.cut(shape.rings, size, (cell, rings) => {
+    invariant are_real(pieces) and (not shape.rings.is_empty() or pieces.is_empty())
+    invariant every stretch: Stretch {
+      if is_filed(stretch, all) { is_filed(stretch, unplaced) or is_traced(stretch, pieces) }
+    }
+
+    invariant every stretch: Stretch {
+      if is_filed(stretch, unplaced) or is_drawn(stretch, pieces) { is_filed(stretch, all) }
+    }
+
     var part = Shape { rings }
     if unplaced.swap_remove(cell) is some(here) { part.strokes = strokes_beyond(rings, here) }
     add_piece(edit pieces, cell, part)
   })
 
-  for cell, here in unplaced { add_piece(edit pieces, cell, Shape { strokes: here }) }
+  for cell, here in unplaced {
+    invariant are_real(pieces)
+    invariant if shape.rings.is_empty() {
+      every place: Cell, drawn: Shape {
+        if have(pieces, place, drawn) { drawn.rings.is_empty() }
+      }
+    }
+
+    invariant every stretch: Stretch {
+      if is_filed(stretch, all) {
+        (is_filed(stretch, unplaced) and _rest.has(stretch.cell)) or is_traced(stretch, pieces)
+      }
+    }
+
+    invariant every stretch: Stretch {
+      if is_drawn(stretch, pieces) { is_filed(stretch, all) }
+    }
+
+    add_piece(edit pieces, cell, Shape { strokes: here })
+  }
+
+  prove every part: Stretch {
+    if is_filed(part, all) { is_traced(part, pieces) }
+  }
+
+  prove every part: Stretch {
+    if shape.rings.is_empty() { is_drawn(part, pieces) == is_filed(part, all) }
+  }
 
   pieces
 }
@@ -62,6 +196,31 @@ pub fn cut(
   tolerance: Tolerance,
   size: TileSize,
 ) -> List<Piece> {
+  spec is_warning = feature.kind is :shelter | :hazard
+  spec allowed = if is_warning { 0 } else { tolerance }
+
+  // Nothing vanishes, however far it's zoomed out.
+  claim are_real(result) and (feature.shape == Shape {} or not result.is_empty())
+
+  // The strokes that are drawn for a line or a point are just those of one unbroken route.
+  claim every line in feature.shape.strokes {
+    if feature.shape == (Shape { strokes: [line] }) {
+      any route: List<Stretch> {
+        follows(route, line, halvings, allowed, size) and draw_just(result, route)
+      }
+    }
+  }
+
+  // The whole outline of a shelter or a hazard shows, with no shortcuts.
+  claim every ring in feature.shape.rings {
+    if is_warning {
+      any route: List<Stretch> {
+        follows(route, geometry.outline(ring), halvings, 0, size)
+          and every stretch in route { is_traced(stretch, result) }
+      }
+    }
+  }
+
   // A shortcut could take a hazard out of a tile that it reaches, so it gets no tolerance.
   if feature.kind.is_essential {
     return cut_shape(with_outlines(simplify.for_zoom(feature.shape, halvings, 0)), size)

@@ -41,6 +41,7 @@ pub spec fn is_faithful(
   halvings: Halvings,
   tolerance: Int,
 ) -> Bool {
+  opaque
   simple[0] == shrunk(original[0], halvings)
     and simple[simple.size - 1] == shrunk(original[original.size - 1], halvings)
     and (every corner in simple {
@@ -143,7 +144,7 @@ fn keep_corners(
   keep_corners(points, split, last, tolerance, edit kept)
 }
 
-pub fn simplify_stroke(stroke: Stroke, halvings: Halvings, tolerance: Tolerance) -> Stroke {
+fn simplify_stroke(stroke: Stroke, halvings: Halvings, tolerance: Tolerance) -> Stroke {
   claim is_faithful(result, stroke, halvings, tolerance)
 
   points = shrink(stroke, halvings)
@@ -159,7 +160,7 @@ pub fn simplify_stroke(stroke: Stroke, halvings: Halvings, tolerance: Tolerance)
   simple
 }
 
-pub fn simplify_ring(ring: Ring, halvings: Halvings, tolerance: Tolerance) -> Ring {
+fn simplify_ring(ring: Ring, halvings: Halvings, tolerance: Tolerance) -> Ring {
   claim is_faithful(geometry.outline(result), geometry.outline(ring), halvings, tolerance)
 
   var corners: List<Point> = simplify_stroke(geometry.outline(ring), halvings, tolerance)
@@ -169,6 +170,15 @@ pub fn simplify_ring(ring: Ring, halvings: Halvings, tolerance: Tolerance) -> Ri
 
 // No ring or stroke is lost, though one may be left with a single point.
 pub fn for_zoom(shape: Shape, halvings: Halvings, tolerance: Tolerance) -> Shape {
+  claim result.rings.size == shape.rings.size and result.strokes.size == shape.strokes.size
+  claim every at, line in shape.strokes {
+    is_faithful(result.strokes[at], line, halvings, tolerance)
+  }
+
+  claim every at, ring in shape.rings {
+    is_faithful(geometry.outline(result.rings[at]), geometry.outline(ring), halvings, tolerance)
+  }
+
   Shape {
     rings: shape.rings.map(ring => simplify_ring(ring, halvings, tolerance)),
     strokes: shape.strokes.map(stroke => simplify_stroke(stroke, halvings, tolerance)),

@@ -17,32 +17,36 @@ spec fn Stretch.start(self, size: Int) -> (Int, Int) { @place(0, size) }
 spec fn Stretch.end(self, size: Int) -> (Int, Int) { @place(@points.size - 1, size) }
 
 // A traveler who follows the stretches gets from start to end, and never meets a gap.
-pub spec fn is_unbroken(stretches: [Stretch], start: Point, end: Point, size: Int) -> Bool {
+spec fn is_unbroken(stretches: [Stretch], start: Point, end: Point, size: Int) -> Bool {
   if stretches.size == 0 { return start == end }
   stretches[0].start(size) == (start.x, start.y)
     and stretches[stretches.size - 1].end(size) == (end.x, end.y)
     and every at in 1..stretches.size { stretches[at - 1].end(size) == stretches[at].start(size) }
 }
 
-pub spec fn Stretch.is_in_tile(self, size: Int) -> Bool {
+spec fn Stretch.is_in_tile(self, size: Int) -> Bool {
   every point in @points { 0 <= point.x <= size and 0 <= point.y <= size }
 }
 
-pub spec fn visits(stretches: [Stretch], point: Point, size: Int) -> Bool {
+spec fn visits(stretches: [Stretch], point: Point, size: Int) -> Bool {
   any stretch in stretches {
     any at in 0..stretch.points.size { stretch.place(at, size) == (point.x, point.y) }
   }
 }
 
+// A road leaves one tile at the very point where it enters the next. That point is in both tiles,
+// so it's on their common edge. And the road takes no shortcut past a bend.
+pub spec fn is_route(stretches: [Stretch], stroke: Stroke, size: Int) -> Bool {
+  opaque
+  stretches.size >= 1
+    and is_unbroken(stretches, stroke[0], stroke[stroke.size - 1], size)
+    and (every stretch in stretches { stretch.is_in_tile(size) })
+    and every point in stroke { visits(stretches, point, size) }
+}
+
 // Returns the stretches in the order that the stroke passes through them.
 pub fn cut(stroke: Stroke, size: TileSize) -> List<Stretch> {
-  // A road leaves one tile at the very point where it enters the next. That point is in both tiles,
-  // so it's on their common edge.
-  claim result.size >= 1 and is_unbroken(result, stroke[0], stroke[stroke.size - 1], size)
-  claim every stretch in result { stretch.is_in_tile(size) }
-
-  // It takes no shortcut past a bend.
-  claim every point in stroke { visits(result, point, size) }
+  claim is_route(result, stroke, size)
 
   var stretches = List<Stretch>()
   rows = bands.slice(stroke, :y, size)
