@@ -1,4 +1,6 @@
 // Turns features into a map: at each zoom it cuts them up, and then thins and stores each tile.
+part promises
+
 import ./archive { Packed, Writer }
 import ./features { Feature }
 import ./grid { Cell }
@@ -41,12 +43,19 @@ fn pieces_at(source: Feature, zoom: Zoom, settings: Settings) -> List<Piece> {
   pieces.cut(source, settings.max_zoom - zoom, settings.tolerance, settings.tile_size)
 }
 
+// A proof knows nothing of a call that doesn't return, so this records that a build made them all.
+spec fn were_all_cut(sources: [Feature], zoom: Zoom, settings: Settings) -> Bool {
+  zoom <= settings.max_zoom
+    and every source in sources { pieces_at(source, zoom, settings) returns _ }
+}
+
 spec fn is_filed(item: Placed, by_row: Map<Int, List<Placed>>, row: Int) -> Bool {
   by_row.get(row) is some(placed) and placed.has(item)
 }
 
 fn pieces_by_row(sources: [Feature], zoom: Zoom, settings: Settings) -> Map<Int, List<Placed>> {
   require zoom <= settings.max_zoom
+  claim were_all_cut(sources, zoom, settings)
   claim every item: Placed, row: Int {
     is_filed(item, result, row)
       == (item.piece.run.row == row
@@ -56,6 +65,7 @@ fn pieces_by_row(sources: [Feature], zoom: Zoom, settings: Settings) -> Map<Int,
 
   var by_row = Map<Int, List<Placed>>()
   for source, feature in sources {
+    invariant were_all_cut(sources[..source], zoom, settings)
     invariant every item: Placed, row: Int {
       is_filed(item, by_row, row)
         == (item.piece.run.row == row
@@ -129,6 +139,7 @@ fn add_zoom(edit writer: Writer, zoom: Zoom, sources: [Feature]) {
   require zoom <= writer.settings.max_zoom
   proved require every entry in writer.entries { entry.zoom < zoom }
   claim writer.settings == old writer.settings
+  claim were_all_cut(sources, zoom, writer.settings)
   claim every entry in writer.entries { entry.zoom <= zoom }
   claim every part: Feature, level: Zoom, cell: Cell {
     is_written(part, writer, level, cell)
@@ -168,18 +179,23 @@ fn add_zoom(edit writer: Writer, zoom: Zoom, sources: [Feature]) {
   }
 }
 
-pub fn build_map(sources: [Feature], settings: Settings) -> Packed {
-  claim result.index.settings == settings
+// Each piece is in every tile of its run, or is listed as left out of it. Nothing else is.
+spec fn is_map_of(map: Packed, sources: [Feature], settings: Settings) -> Bool {
+  map.index.settings == settings
+    and (every zoom in 0..=settings.max_zoom { were_all_cut(sources, zoom, settings) })
+    and every part: Feature, zoom: Zoom, cell: Cell {
+      is_accounted_for(part, map.index.entries, map.tiles, zoom, cell)
+        == is_cut(part, sources, settings, zoom, cell)
+    }
+}
 
-  // Each piece is in every tile of its run, or is listed as left out of it. Nothing else is.
-  claim every part: Feature, zoom: Zoom, cell: Cell {
-    is_accounted_for(part, result.index.entries, result.tiles, zoom, cell)
-      == is_cut(part, sources, settings, zoom, cell)
-  }
+pub fn build_map(sources: [Feature], settings: Settings) -> Packed {
+  claim is_map_of(result, sources, settings)
 
   var writer = Writer.new(settings)
   for zoom in 0..settings.max_zoom + 1 {
     invariant writer.settings == settings
+    invariant every level in 0..zoom { were_all_cut(sources, level, settings) }
     invariant every entry in writer.entries { entry.zoom < zoom }
     invariant every part: Feature, level: Zoom, cell: Cell {
       is_written(part, writer, level, cell)

@@ -28,6 +28,12 @@ pub data Feature {
   shape: Shape,
 }
 
+pub spec fn have_distinct_ids(features: [Feature]) -> Bool {
+  every at, later in features {
+    every earlier in 0..at { features[earlier].id != later.id }
+  }
+}
+
 // The fields are listed so that the old shape, which may be a whole coastline, isn't copied.
 pub fn Feature.with_shape(self, take shape: Shape) -> Feature {
   Feature { id: @id, kind: @kind, importance: @importance, properties: @properties, shape }

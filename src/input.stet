@@ -65,9 +65,25 @@ fn parse_line(line: [u8], number: Int) -> Feature {
   Feature { id: record.id, kind: record.kind, importance: record.importance, properties, shape }
 }
 
+// A point counts as a line.
+spec fn is_line_or_area(shape: Shape) -> Bool {
+  shape.strokes.size == if shape.rings.is_empty() { 1 } else { 0 }
+}
+
 pub fn parse(source: [u8]) -> List<Feature> {
+  // The promises about a built map rely on these.
+  claim if succeeds { features.have_distinct_ids(result) }
+  claim if succeeds {
+    every feature in result { is_line_or_area(feature.shape) }
+  }
+
   var parsed = List<Feature>(), line_of_id = Map<Id, Int>()
   for index, line in source.lines() {
+    invariant features.have_distinct_ids(parsed)
+    invariant every earlier in parsed {
+      line_of_id.has(earlier.id) and is_line_or_area(earlier.shape)
+    }
+
     if line.trim().is_empty() { continue }
     number = index + 1
     feature = parse_line(line, number)

@@ -1,0 +1,122 @@
+// What a traveler can count on in any map that's built. These join the claims of pieces.cut and
+// build_map, and those on Packed tie a map's tiles to the bytes of its file.
+part of build
+
+import ./geometry { Shape, Stroke }
+import ./strokes { Stretch }
+
+// Whether this tile of the map holds the part.
+spec fn shows(map: Packed, part: Feature, zoom: Zoom, cell: Cell) -> Bool {
+  any at, entry in map.index.entries { entry.covers(zoom, cell) and map.tiles[at].kept.has(part) }
+}
+
+spec fn shows_or_lists(map: Packed, part: Feature, zoom: Zoom, cell: Cell) -> Bool {
+  is_accounted_for(part, map.index.entries, map.tiles, zoom, cell)
+}
+
+// Whether the stretch's tile draws it for the feature with this id, or would if it had room.
+spec fn has_stretch(map: Packed, id: Int, zoom: Zoom, stretch: Stretch) -> Bool {
+  any part: Feature {
+    shows_or_lists(map, part, zoom, stretch.cell)
+      and part.id == id
+      and part.shape.strokes.has(stretch.points)
+  }
+}
+
+// A line's stretches in the map are just those of one unbroken route. So it stops short only at a
+// tile that lists it as left out.
+pub proof fn a_line_has_no_gap(
+  map: Packed,
+  sources: [Feature],
+  settings: Settings,
+  source: Feature,
+  line: Stroke,
+  zoom: Zoom,
+) {
+  require sources.has(source), features.have_distinct_ids(sources), zoom <= settings.max_zoom
+  require source.shape == Shape { strokes: [line] }
+
+  require is_map_of(map, sources, settings)
+
+  spec tolerance = if source.kind is :shelter | :hazard { 0 } else { settings.tolerance }
+  claim any route: List<Stretch> {
+    pieces.follows(route, line, settings.max_zoom - zoom, tolerance, settings.tile_size)
+      and every stretch: Stretch {
+        has_stretch(map, source.id, zoom, stretch) == route.has(stretch)
+      }
+  }
+
+  cut = pieces_at(source, zoom, settings)
+  prove every piece in cut {
+    every cell: Cell {
+      if piece.run.has(cell) {
+        shows_or_lists(map, Feature { ..source, shape: piece.shape }, zoom, cell)
+      }
+    }
+  }
+
+  prove every stretch: Stretch {
+    has_stretch(map, source.id, zoom, stretch) == pieces.is_drawn(stretch, cut)
+  }
+}
+
+spec fn shows_stretch(map: Packed, source: Feature, zoom: Zoom, stretch: Stretch) -> Bool {
+  any shape: Shape {
+    shows(map, Feature { ..source, shape }, zoom, stretch.cell)
+      and pieces.traces(shape, stretch.points)
+  }
+}
+
+// Whatever the limit and the tolerance, a shelter's or a hazard's point, line or outline shows from
+// end to end, with all of its properties.
+pub proof fn no_warning_is_lost(
+  map: Packed,
+  sources: [Feature],
+  settings: Settings,
+  source: Feature,
+  line: Stroke,
+  zoom: Zoom,
+) {
+  require sources.has(source), source.kind is :shelter | :hazard, zoom <= settings.max_zoom
+  require source.shape == Shape { strokes: [line] }
+    or any ring in source.shape.rings { line == ring + [ring[0]] }
+
+  require is_map_of(map, sources, settings)
+  claim any route: List<Stretch> {
+    pieces.follows(route, line, settings.max_zoom - zoom, 0, settings.tile_size)
+      and every stretch in route { shows_stretch(map, source, zoom, stretch) }
+  }
+
+  cut = pieces_at(source, zoom, settings)
+  prove every piece in cut {
+    every cell: Cell {
+      if piece.run.has(cell) {
+        shows(map, Feature { ..source, shape: piece.shape }, zoom, cell)
+      }
+    }
+  }
+
+  prove every stretch: Stretch {
+    if pieces.is_traced(stretch, cut) { shows_stretch(map, source, zoom, stretch) }
+  }
+}
+
+// At each zoom, every feature is in some tile or is listed as left out of one.
+pub proof fn nothing_vanishes(
+  map: Packed,
+  sources: [Feature],
+  settings: Settings,
+  source: Feature,
+  zoom: Zoom,
+) {
+  require sources.has(source), source.shape != Shape {}, zoom <= settings.max_zoom
+
+  require is_map_of(map, sources, settings)
+  claim any shape: Shape, cell: Cell {
+    shows_or_lists(map, Feature { ..source, shape }, zoom, cell)
+  }
+
+  piece = pieces_at(source, zoom, settings)[0]
+  cell = Cell { column: piece.run.first_column, row: piece.run.row }
+  prove shows_or_lists(map, Feature { ..source, shape: piece.shape }, zoom, cell)
+}
