@@ -113,6 +113,13 @@ fn read_entry(edit reader: Reader, max_zoom: Zoom, stored_count: Size) -> Entry 
 }
 
 pub fn decode(bytes: [u8], body_size: Size) -> Index {
+  // Whatever the bytes are, each entry leads to a block that's inside the file.
+  claim if succeeds {
+    every entry in result.entries {
+      result.stored.get(entry.stored) is some(block) and block.offset + block.size <= body_size
+    }
+  }
+
   wire.read_all(bytes, reader => {
     settings = read_settings(edit reader)
     stored = reader.list(item => read_block(edit item, body_size))

@@ -55,6 +55,22 @@ test "a tile that's still over the limit is written, and reported" with scenario
   })
 }
 
+test "each oversized tile is named, even where several share their bytes" with scenarios {
+  with_tool(() => {
+    flood = `{"id":1,"kind":"hazard","importance":0,"area":[[[-9,-9],[29,-9],[29,-1],[-9,-1]]]}`
+    hut = `{"id":2,"kind":"shelter","importance":0,"point":[5,-15]}`
+    built =
+      run_command("build - -o map --max-zoom 0 --tile-size 10 --limit 10", input: "{flood}\n{hut}")
+    expect built.exit_code == 4
+    expect built.stderr
+      == ["0/-1/-1", "0/0..1/-1", "0/2/-1"]
+        .map(place => {
+          "tourtiles: tile {place} is over the limit of 10 bytes: its shelters and hazards take 18\n"
+        })
+        .join("")
+  })
+}
+
 test "inspects a tile's pool, properties and steps" with scenarios {
   with_map(1000, () => {
     expect run_command("inspect map 1/1/0") == printed("""

@@ -76,3 +76,8 @@ pub fn decode(bytes: [u8]) -> Omissions {
     found
   })
 }
+
+test "an id that has no label is refused" {
+  expect decode([1, 7, 6, 0, 0, 1, 0, 1, 7]).dropped_from(0)[0].id == 7
+  expect decode([1, 7, 6, 0, 0, 1, 0, 1, 8]) fails Damaged {}
+}

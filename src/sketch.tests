@@ -37,3 +37,9 @@ test "any shelter or hazard shows on top of other things" (pairs: NearPairs, is_
   lines = draw([cover, feature(kind, shape), cover], 40, each(1, 7, 90))
   expect lines[..lines.size - 1].any(line => line.contains(mark))
 }
+
+test "a shelter shows on top of a hazard" {
+  hut = feature(:shelter, Shape { strokes: [points([(1, 1)])] })
+  flood = feature(:hazard, Shape { rings: [everywhere] })
+  expect draw(each([hut, flood], [flood, hut]), 40, 2)[1] == "|S!|"
+}

@@ -143,15 +143,16 @@ options = f"-o map --max-zoom {MAX_ZOOM} --tile-size {TILE} --limit {LIMIT}".spl
 subprocess.run([os.environ["PROGRAM"], "build", "-", *options], check=True,
                input="\n".join(map(json.dumps, region)).encode())
 
-accounted_for, road_ends, drops = set(), collections.Counter(), 0
+accounted_for, road_ends, drops = set(), collections.Counter(), []
 fills, thinned_out = collections.defaultdict(list), collections.defaultdict(set)
 for zoom, column, row, tile, dropped in read_map(open("map", "rb").read()):
     assert len(tile) <= LIMIT and essential.isdisjoint(dropped)
     best_dropped = max((region[number]["importance"] for number in dropped), default=0)
     accounted_for.update((zoom, number) for number in dropped)
-    drops += len(dropped)
     for number in dropped:
         thinned_out[zoom, number].add((column, row))
+        drops.append(f"{zoom}/{column}/{row}: {region[number]['kind']} {number}, "
+                     f'importance {region[number]["importance"]}, "place {number}"')
     for number, properties, rings, paths in read_tile(tile):
         source = region[number]
         accounted_for.add((zoom, number))
@@ -175,4 +176,4 @@ for zoom, number in accounted_for:
     check_fill(wanted, fills[zoom, number], thinned_out[zoom, number], margin)
 
 listed = subprocess.run([os.environ["PROGRAM"], "omitted", "map"], check=True, capture_output=True)
-assert len(listed.stdout.splitlines()) == drops > 0
+assert drops and listed.stdout.decode().splitlines() == drops
