@@ -107,15 +107,9 @@ fn add_segment(edit sections: List<Section>, from: Point, to: Point, axis: Axis,
   goal = axis.position(to)
   var here = from
   while here != to {
-    invariant if are_in_own_bands(old sections, axis, size) {
-      are_in_own_bands(sections, axis, size)
-    }
-
     invariant here == from or visits(sections, here)
-    invariant every point: Point {
-      if visits(old sections, point) { visits(sections, point) }
-    }
 
+    // A crossing is between the segment's ends, so it stays in their row.
     invariant if axis is :x { min(from.y, to.y) <= here.y <= max(from.y, to.y) }
 
     band = band_ahead(axis.position(here), goal, size)

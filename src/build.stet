@@ -65,14 +65,6 @@ fn pieces_by_row(sources: [Feature], zoom: Zoom, settings: Settings) -> Map<Int,
 
   var by_row = Map<Int, List<Placed>>()
   for source, feature in sources {
-    invariant were_all_cut(sources[..source], zoom, settings)
-    invariant every item: Placed, row: Int {
-      is_filed(item, by_row, row)
-        == (item.piece.run.row == row
-          and item.source < source
-          and pieces_at(sources[item.source], zoom, settings).has(item.piece))
-    }
-
     spec earlier = by_row
     cut = pieces_at(feature, zoom, settings)
     for done, piece in cut {
@@ -113,15 +105,15 @@ fn add_row(edit writer: Writer, zoom: Zoom, row: Int, take groups: List<Group>) 
   }
 
   for done, group in take groups {
-    invariant writer.settings == old writer.settings
-    invariant every entry in writer.entries {
-      entry.zoom < zoom or (entry.zoom == zoom and entry.run.row <= row)
-    }
-
+    // The groups that remain are east of all that's written, which keeps the index in order.
     invariant every entry in writer.entries {
       every later in done..old groups.size {
         entry.is_before(zoom, row, (old groups)[later].run.first_column)
       }
+    }
+
+    invariant every entry in writer.entries {
+      entry.zoom < zoom or (entry.zoom == zoom and entry.run.row <= row)
     }
 
     invariant every part: Feature, level: Zoom, cell: Cell {
@@ -194,9 +186,7 @@ pub fn build_map(sources: [Feature], settings: Settings) -> Packed {
 
   var writer = Writer.new(settings)
   for zoom in 0..settings.max_zoom + 1 {
-    invariant writer.settings == settings
     invariant every level in 0..zoom { were_all_cut(sources, level, settings) }
-    invariant every entry in writer.entries { entry.zoom < zoom }
     invariant every part: Feature, level: Zoom, cell: Cell {
       is_written(part, writer, level, cell)
         == (level < zoom and is_cut(part, sources, settings, level, cell))

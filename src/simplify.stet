@@ -154,7 +154,6 @@ fn simplify_stroke(stroke: Stroke, halvings: Halvings, tolerance: Tolerance) -> 
   }
 
   simple = kept.map(at => points[at])
-  prove every at in 0..points.size { is_covered(at, points, kept, tolerance) }
   prove every at in 0..points.size { passes_near(simple, points[at], tolerance) }
   prove every point in stroke { points.has(shrunk(point, halvings)) }
   simple

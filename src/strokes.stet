@@ -51,7 +51,6 @@ pub fn cut(stroke: Stroke, size: TileSize) -> List<Stretch> {
   var stretches = List<Stretch>()
   rows = bands.slice(stroke, :y, size)
   for done, row in rows {
-    invariant stretches.size >= done
     invariant is_unbroken(stretches, stroke[0], reached(rows, done), size)
     invariant every point: Point {
       if bands.visits(rows[..done], point) { visits(stretches, point, size) }

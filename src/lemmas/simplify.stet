@@ -12,7 +12,6 @@ proof fn distance_across(point: Point, from: Point, to: Point) {
     if across * across <= whole * tolerance * tolerance { is_near(point, from, to, tolerance) }
   } by {
     square_to_line(x, y, dx, dy, tolerance)
-    unfold is_near(point, from, to, tolerance)
   }
 }
 
@@ -22,10 +21,4 @@ proof fn square_to_line(x: Int, y: Int, dx: Int, dy: Int, tolerance: Int) {
   claim if across * across <= whole * tolerance * tolerance {
     is_within(x * whole - dx * part, y * whole - dy * part, tolerance * whole)
   }
-
-  scaling_keeps_order(across * across, whole * tolerance * tolerance, whole)
-}
-
-proof fn scaling_keeps_order(low: Int, high: Int, scale: Int) {
-  claim if low <= high and scale >= 0 { low * scale <= high * scale }
 }
