@@ -73,6 +73,9 @@ fn run_build(source: cli.FileOrDash, options: BuildOptions) -> u8 {
       and (settings.tolerance, settings.limit) == (options.tolerance, options.limit)
   }
 
+  // The codes that promise a map are given only if it was saved.
+  claim if succeeds and result is 0 | 4 { io.save returned _ }
+
   // Once it's saved, its oversized tiles are reported, and they decide the exit code.
   claim before warn_of_oversized(contents) {
     last build_map returned packed and contents == packed.index

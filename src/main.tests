@@ -59,8 +59,8 @@ test "each oversized tile is named, even where several share their bytes" with s
   with_tool(() => {
     flood = `{"id":1,"kind":"hazard","importance":0,"area":[[[-9,-9],[29,-9],[29,-1],[-9,-1]]]}`
     hut = `{"id":2,"kind":"shelter","importance":0,"point":[5,-15]}`
-    built =
-      run_command("build - -o map --max-zoom 0 --tile-size 10 --limit 10", input: "{flood}\n{hut}")
+    command = "build - -o map --max-zoom 0 --tile-size 10 --limit 10"
+    built = run_command(command, input: "{flood}\n{hut}")
     expect built.exit_code == 4
     expect built.stderr
       == ["0/-1/-1", "0/0..1/-1", "0/2/-1"]

@@ -35,7 +35,6 @@ pub proof fn a_line_has_no_gap(
 ) {
   require sources.has(source), features.have_distinct_ids(sources), zoom <= settings.max_zoom
   require source.shape == Shape { strokes: [line] }
-
   require is_map_of(map, sources, settings)
 
   spec tolerance = if source.kind is :shelter | :hazard { 0 } else { settings.tolerance }
@@ -80,7 +79,6 @@ pub proof fn no_warning_is_lost(
   require sources.has(source), source.kind is :shelter | :hazard, zoom <= settings.max_zoom
   require source.shape == Shape { strokes: [line] }
     or any ring in source.shape.rings { line == ring + [ring[0]] }
-
   require is_map_of(map, sources, settings)
   claim any route: List<Stretch> {
     pieces.follows(route, line, settings.max_zoom - zoom, 0, settings.tile_size)
@@ -110,7 +108,6 @@ pub proof fn nothing_vanishes(
   zoom: Zoom,
 ) {
   require sources.has(source), source.shape != Shape {}, zoom <= settings.max_zoom
-
   require is_map_of(map, sources, settings)
   claim any shape: Shape, cell: Cell {
     shows_or_lists(map, Feature { ..source, shape }, zoom, cell)
