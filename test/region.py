@@ -118,7 +118,7 @@ def distance(x, y, a, b):
 
 
 def check_fill(wanted, drawn, thinned_out, margin):
-    """Along lines across the area, the two fills differ only at its shore, or where it's dropped."""
+    """Along lines across the area, the fills differ only at its shore, or where it's dropped."""
     step = 16
     sides_near = collections.defaultdict(list)
     for ring in wanted:
@@ -134,7 +134,8 @@ def check_fill(wanted, drawn, thinned_out, margin):
             count = math.ceil((east - west) / step)
             for x in (west + (east - west) * (at + 0.5) / count for at in range(count)):
                 if (x // TILE, y // TILE) not in thinned_out:
-                    assert any(distance(x, y + 0.5, a, b) < margin for a, b in sides_near[y]), (x, y)
+                    gap = min((distance(x, y + 0.5, *side) for side in sides_near[y]), default=TILE)
+                    assert gap < margin, f"the fill is wrong at {x}, {y}"
 
 
 region = list(make_region())
@@ -170,8 +171,8 @@ for zoom, column, row, tile, dropped in read_map(open("map", "rb").read()):
 assert len(accounted_for) == COUNT * (MAX_ZOOM + 1)
 assert len(road_ends) > 500 and not any(road_ends.values()), "the ring road has a gap"
 for zoom, number in accounted_for:
-    shift = MAX_ZOOM - zoom
-    wanted = [[(x >> shift, y >> shift) for x, y in ring] for ring in region[number].get("area", [])]
+    shift, area = MAX_ZOOM - zoom, region[number].get("area", [])
+    wanted = [[(x >> shift, y >> shift) for x, y in ring] for ring in area]
     margin = 1 if number in essential else 2  # for rounding, and then for simplifying
     check_fill(wanted, fills[zoom, number], thinned_out[zoom, number], margin)
 
