@@ -18,12 +18,13 @@
 - A point on a tile's edge, or a line along it, is in the tile to the east or south. A line that only touches an edge stays in its own tile, and one through a corner goes straight to the opposite tile.
 - Zooming out rounds coordinates down, so a point is always in the tile that covers its true place. A crossing is rounded to the nearest unit.
 - Of two features that are equally important, the one with the higher id is dropped first. The order of the input's lines doesn't change the map.
-- Every feature is at every zoom, unless it's dropped for size. An area with nothing left to fill becomes a line or a dot.
+- Every feature is at every zoom, unless it's dropped for size. An area with nothing left to fill, as when its hole rounds to its outline, becomes a line or a dot.
 - Where only a part of an ordinary area is too thin to fill, that part is simplified away, and isn't listed as left out. Such a part of a shelter or a hazard stays, as a line.
 - A tile that loses all of its features is still in the map, and is empty. One that nothing reaches isn't, and asking for it is an error.
 - A tile holds its features' ids, so two different seas don't share a stored tile.
 - The size limit counts a tile's own bytes, and not the index or the list of what was left out.
 - The first bad line of the input stops the build. Unknown fields and repeated ids are bad, and blank lines are skipped.
+- A build prints its warnings before its summary. If nobody is reading the summary, the map is still written and the warnings still appear, but the exit code is that of a closed pipe.
 - A build refuses to write over the input file that it names.
 - A command checks only the parts of a map that it reads, so one damaged tile doesn't spoil the others.
 - In a sketch, a shelter covers all else in its character, and a hazard all but a shelter.

@@ -89,17 +89,22 @@ FORMAT.md describes the file, for anyone who writes a viewer. A build works in m
 
 ## What's proved, and what's tested
 
-Proved, for every call that returns:
-- When a line is cut into tiles, each stretch stays in its tile and starts exactly where the one before it ended, from the line's start to its end.
-- Thinning a tile keeps every shelter and hazard that was cut into it. Nothing else stays while something more important goes, and each feature is either kept or handed on as dropped.
-- A thinned tile fits the limit, or has only shelters and hazards left. It wouldn't fit with the first of its dropped features put back.
-- The pool that holds a map's tiles, or a tile's properties, never stores the same bytes twice.
-- There's a warning for each index entry whose tile is over the limit.
+Proved of every build that finishes, at every zoom. The first three are in src/promises.stet.
+- **No road has a gap.** A line's stretches form one unbroken route from its start to its end, each within its own tile. Every stretch is in the map, unless its tile lists the line as left out. The route goes through each bend of the simplified line, and that line is within the tolerance of every point that was put in, once those are rounded to the zoom's grid.
+- **No shelter or hazard is lost.** Whatever the limit and the tolerance, its point, its line or each ring's outline has such a route, with no tolerance, and all of it is in the map with the feature's properties. A stretch of an outline is there as a line, or else was judged to be the edge of the tile's fill. That judgment is only tested.
+- **Nothing vanishes.** Every feature is in some tile, or is listed as left out of one. Each tile holds or lists all that was cut into it, and nothing else.
+- **Less important features go first.** Apart from shelters and hazards, nothing stays in a tile while something more important goes. Nothing goes from a tile that fits, and a thinned tile wouldn't fit with the first of its dropped features put back.
+- **An oversized tile is reported.** It has only shelters and hazards left. Once the map is saved, a warning gives that tile's place and size, no other tile gets one, and the build's code is 4 if there's a warning and 0 if there isn't.
+- **Identical tiles are stored once.** No tile has two entries in the index, and each entry leads to its own tile's bytes in the file.
+- The program changes no file, except by saving the map that it has just built from all the features that it read.
+
+These proofs stop at the encoders. They show that the file holds what the encoders made of the right tiles, index and omitted ids, but not that those bytes read back. Nor do they show that a build finishes. Of reading a map, all that's proved is that an accepted index's tiles lie inside the file, and that looking up a tile finds its entry and the ids that were left out of it.
 
 Only tested, mostly on generated shapes and maps:
-- Simplified and cut lines stay close to the original, and cut areas fill the same places.
-- Each feature reaches the right tiles at every zoom, including hazards that are too thin to fill.
-- Tiles, the index and the list of what was left out read back as written. A second reader, written from FORMAT.md, checks the rules again on a map of 20,000 features.
+- Between its bends, a cut line or outline stays within a unit of its course.
+- Away from its shore, an area fills the same places in the map as in the input, holes included. An outline is left undrawn only where filled ground lies along it, and an area that fills nothing becomes a line or a dot.
+- No feature is in a tile twice, and the order of the input doesn't change the map.
+- Tiles, the index and the list of what was left out read back as written, and damage is refused. A second reader, written from FORMAT.md, checks the rules and the fills again on a map of 20,000 features.
 - A crash or a failing disk leaves the old map or the new one.
 - Reading the input, and what the commands print.
 
