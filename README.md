@@ -98,7 +98,7 @@ Proved of every build that finishes, at every zoom. The first three are in src/p
 - **Identical tiles are stored once.** No tile has two entries in the index, and each entry leads to its own tile's bytes in the file.
 - The program changes no file, except by saving the map that it has just built from all the features that it read.
 
-These proofs stop at the encoders. They show that the file holds what the encoders made of the right tiles, index and omitted ids, but not that those bytes read back. Nor do they show that a build finishes. Of reading a map, all that's proved is that an accepted index's tiles lie inside the file, and that looking up a tile finds its entry and the ids that were left out of it.
+These proofs stop at the encoders. They show that the file holds what the encoders made of the right tiles, index and omitted ids, but not that those bytes read back. Nor do they show that a build finishes. Reading a map is only tested, apart from the index's check of its tiles' bounds, and the lookups of a tile's entry and of its omitted ids.
 
 Only tested, mostly on generated shapes and maps:
 - Between its bends, a cut line or outline stays within a unit of its course.
