@@ -164,6 +164,14 @@ test "a refused build leaves the files as they were" with scenarios {
   })
 }
 
+test "features that come by standard input aren't written over" with scenarios {
+  with_tool(() => {
+    expect run_command("build - -o bay", input: bay)
+      == refused(2, "--out is the input (see --help)")
+    expect read_file("bay") == bay.utf8()
+  })
+}
+
 test "a file that isn't a whole map is refused" with scenarios {
   with_map(1000, () => {
     expect run_command("list bay") == refused(1, "this isn't a map file")
