@@ -1,0 +1,37 @@
+#!/bin/sh
+# Checks what a build does with real links, redirections and pipes.
+set -eu
+
+hut='{"id":1,"kind":"shelter","importance":0,"point":[3,4]}'
+failures=0
+
+wrong() {
+  echo "$1"
+  failures=$((failures + 1))
+}
+
+exits_with() {
+  code=0
+  sh -c "$2" > /dev/null 2>&1 || code=$?
+  test "$code" = "$1" || wrong "$2: exited with $code, not $1"
+}
+
+# However the features arrive, and whatever --out calls their file, they survive.
+touch features
+ln features hard
+ln -s features soft
+for build in '"$PROGRAM" build features' '"$PROGRAM" build soft' '< features "$PROGRAM" build -' \
+  '<> features "$PROGRAM" build -' 'cat features | "$PROGRAM" build -' \
+  'cat features | "$PROGRAM" build /dev/stdin'
+do
+  for out in features ./features soft hard; do
+    echo "$hut" | tee hard > features
+    exits_with 2 "$build -o $out"
+    echo "$hut" | cmp -s - "$out" || wrong "$build -o $out: the features are lost"
+  done
+done
+
+# An empty file has nothing to lose.
+exits_with 0 'touch empty; "$PROGRAM" build - -o empty < /dev/null'
+
+test "$failures" = 0
