@@ -6,6 +6,7 @@ import system
 import ./address { Address }
 import ./archive { Archive }
 import ./build { build_map }
+import ./features { Feature }
 import ./grid { TileSize }
 import ./index { Entry, Index, Settings, Zoom }
 import ./input
@@ -64,6 +65,20 @@ fn warn_of_oversized(contents: Index) -> u8 {
   if warnings.is_empty() { Exit.done.code } else { Exit.oversized.code }
 }
 
+// A pipe doesn't say which file it came from, so the contents are compared too.
+fn is_input(out: Path, source: Path?, contents: [u8]) -> Bool {
+  if source is some(path) and io.is_same_file(path, out) { return true }
+  not contents.is_empty() and io.stat(out)?.size == contents.size and io.read(out) == contents
+}
+
+data OutIsInput {}
+
+fn read_features(source: Path?, out: Path) -> List<Feature> {
+  contents = io.reader_or_stdin(source).read_all()
+  if is_input(out, source, contents) { fail OutIsInput {} }
+  input.parse(contents)
+}
+
 fn run_build(source: cli.FileOrDash, options: BuildOptions) -> u8 {
   // The map is built from all that was read, with the options that were given.
   claim before build_map(sources, settings) {
@@ -87,11 +102,7 @@ fn run_build(source: cli.FileOrDash, options: BuildOptions) -> u8 {
     }
   }
 
-  if source.path() is some(path) and io.is_same_file(path, options.out.path()) {
-    return cli.report(cli.invalid("tourtiles", "--out is the input"))
-  }
-
-  sources = input.parse(io.reader_or_stdin(source.path()).read_all())
+  sources = read_features(source.path(), options.out.path())
   packed = build_map(sources, Settings {
     max_zoom: options.max_zoom,
     tile_size: options.tile_size,
@@ -153,6 +164,7 @@ fn main() -> u8 {
   command = cli.read<Command>("tourtiles") catch e { return cli.report(e) }
   run(command) catch e {
     match e {
+      OutIsInput(_) => cli.report(cli.invalid("tourtiles", "--out is the input"))
       input.BadLine(bad) => complain(:bad_data, "line {bad.number}: {bad.reason}")
       archive.NotAMap(_) => complain(:bad_data, "this isn't a map file")
       wire.Damaged(_) => complain(:bad_data, "the map file is damaged")
