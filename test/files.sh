@@ -34,4 +34,9 @@ done
 # An empty file has nothing to lose.
 exits_with 0 'touch empty; "$PROGRAM" build - -o empty < /dev/null'
 
+echo "$hut" > features
+ln -s loop loop
+exits_with 0 '"$PROGRAM" build features -o map > /dev/full'
+exits_with 3 '"$PROGRAM" build features -o loop'
+
 test "$failures" = 0
