@@ -102,6 +102,9 @@ fn run_build(source: cli.FileOrDash, options: BuildOptions) -> u8 {
     }
   }
 
+  // A print that fails would end the program with a code of its own.
+  claim Console.print never called
+
   sources = read_features(source.path(), options.out.path())
   packed = build_map(sources, Settings {
     max_zoom: options.max_zoom,

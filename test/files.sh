@@ -34,9 +34,19 @@ done
 # An empty file has nothing to lose.
 exits_with 0 'touch empty; "$PROGRAM" build - -o empty < /dev/null'
 
+# Descriptor 4 is a pipe whose reader has gone.
+mkfifo pipe
+exec 3<> pipe 4> pipe 3<&-
+
+# The exit code says what became of the map, whatever becomes of the messages.
 echo "$hut" > features
 ln -s loop loop
-exits_with 0 '"$PROGRAM" build features -o map > /dev/full'
-exits_with 3 '"$PROGRAM" build features -o loop'
+for messages in '' '> /dev/full' '2> /dev/full' '>&4' '2>&4' '>&4 2>&4'; do
+  exits_with 0 "\"\$PROGRAM\" build features -o map $messages"
+  exits_with 4 "\"\$PROGRAM\" build features -o map --limit 2 $messages"
+  for out in loop . none/map features/map "$(printf %0300d 0)"; do
+    exits_with 3 "\"\$PROGRAM\" build features -o $out $messages"
+  done
+done
 
 test "$failures" = 0
