@@ -24,7 +24,7 @@
 - A tile holds its features' ids, so two different seas don't share a stored tile.
 - The size limit counts a tile's own bytes, and not the index or the list of what was left out.
 - The first bad line of the input stops the build. Unknown fields and repeated ids are bad, and blank lines are skipped.
-- A build prints its warnings before its summary. If nobody is reading the summary, the map is still written and the warnings still appear, but the exit code is that of a closed pipe.
+- A build prints its warnings before its summary. If either can't be printed, the exit code still says what became of the map.
 - A build refuses to write over its input, even if that comes through a pipe. An exact copy of the input is refused too.
 - A command checks only the parts of a map that it reads, so one damaged tile doesn't spoil the others.
 - In a sketch, a shelter covers all else in its character, and a hazard all but a shelter.

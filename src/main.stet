@@ -4,7 +4,7 @@ import io
 import printf
 import system
 import ./address { Address }
-import ./archive { Archive }
+import ./archive { Archive, Packed }
 import ./build { build_map }
 import ./features { Feature }
 import ./grid { TileSize }
@@ -65,6 +65,21 @@ fn warn_of_oversized(contents: Index) -> u8 {
   if warnings.is_empty() { Exit.done.code } else { Exit.oversized.code }
 }
 
+// The map is already saved, so losing this doesn't fail the build.
+fn print_summary(packed: Packed) {
+  var summary = "wrote {packed.bytes.size} bytes: {reports.totals(packed.index)}\n"
+  if packed.dropped_count > 0 {
+    dropped = packed.dropped_count.with_noun("feature", "features")
+    summary.add("left {dropped} out of crowded tiles\n")
+  }
+
+  io.write_stdout(summary) catch e {
+    if e.reason is not :closed {
+      _ = complain(:done, "the map is saved, but the summary is lost: {e}")
+    }
+  }
+}
+
 // A pipe doesn't say which file it came from, so the contents are compared too.
 fn is_input(out: Path, source: Path?, contents: [u8]) -> Bool {
   if source is some(path) and io.is_same_file(path, out) { return true }
@@ -72,10 +87,12 @@ fn is_input(out: Path, source: Path?, contents: [u8]) -> Bool {
 }
 
 data OutIsInput {}
+data Unwritable { cause: io.Error }
 
 fn read_features(source: Path?, out: Path) -> List<Feature> {
   contents = io.reader_or_stdin(source).read_all()
-  if is_input(out, source, contents) { fail OutIsInput {} }
+  would_lose_input = is_input(out, source, contents) catch cause { fail Unwritable { cause } }
+  if would_lose_input { fail OutIsInput {} }
   input.parse(contents)
 }
 
@@ -113,17 +130,9 @@ fn run_build(source: cli.FileOrDash, options: BuildOptions) -> u8 {
     limit: options.limit,
   })
 
-  io.save(options.out.path(), packed.bytes) catch e { return complain(:write_failed, "{e}") }
-
-  // The warnings come first, since the program ends if it can't print the summary.
+  io.save(options.out.path(), packed.bytes) catch cause { fail Unwritable { cause } }
   code = warn_of_oversized(packed.index)
-  Console.print("wrote {packed.bytes.size} bytes: {reports.totals(packed.index)}")
-  if packed.dropped_count > 0 {
-    Console.print(
-      "left {packed.dropped_count.with_noun("feature", "features")} out of crowded tiles"
-    )
-  }
-
+  print_summary(packed)
   code
 }
 
@@ -172,6 +181,7 @@ fn main() -> u8 {
       archive.NotAMap(_) => complain(:bad_data, "this isn't a map file")
       wire.Damaged(_) => complain(:bad_data, "the map file is damaged")
       NoSuchTile(missing) => complain(:bad_data, "the map has no tile {missing.wanted}")
+      Unwritable(out) => complain(:write_failed, "{out.cause}")
       io.Error(cause) => complain(:read_failed, "{cause}")
     }
   }
