@@ -53,6 +53,15 @@ test "a hazard's thin arm shows, even if it ends at a corner of the filled part"
   expect viewer.missing(shape, drawn_by(each(:hazard, :shelter), shape, 0, 10), 0.001) == []
 }
 
+test "a road that's an area isn't cut off where it's too narrow to fill" {
+  // Two squares, and a lane between them that's half a unit wide at this zoom.
+  north = points([(0, 0), (12, 0), (12, 6), (60, 6), (60, 0), (72, 0)])
+  south = points([(72, 12), (60, 12), (60, 7), (12, 7), (12, 12), (0, 12)])
+  pieces = cut(area(each(:road, :trail), north + south), 1, 1, 10)
+  expect pieces.first_where(piece => piece.run.has(Cell { column: 1, row: 0 }))?.shape
+    == Shape { strokes: [points([(0, 3), (10, 3)]), points([(10, 3), (0, 3)])] }
+}
+
 test "a moat whose two banks round to the same ring becomes a line" {
   outer = points([(2, 2), (15, 2), (15, 15), (2, 15)])
   inner = points([(3, 3), (14, 3), (14, 14), (3, 14)])
