@@ -116,8 +116,8 @@ fn check_drawn(tiles: Map<(Int, Cell), Found>, source: Feature) {
     expect viewer.stray(wanted, drawn, margin) == []
     expect viewer.is_visible(drawn)
 
-    // Only an ordinary area may lose a part that's too thin to fill.
-    if source.kind is :shelter | :hazard or source.shape.rings.is_empty() {
+    // Only other kinds of area may lose a part that's too thin to fill.
+    if source.kind is :shelter | :hazard | :road | :trail or source.shape.rings.is_empty() {
       expect viewer.missing(wanted, drawn, margin) == []
     }
   }

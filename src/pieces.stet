@@ -211,11 +211,11 @@ pub fn cut(
     }
   }
 
-  // The whole outline of a shelter or a hazard shows, with no shortcuts.
+  // The whole outline of a road or a trail shows, and a shelter's or a hazard's has no shortcuts.
   claim every ring in feature.shape.rings {
-    if is_warning {
+    if is_warning or feature.kind is :road | :trail {
       any route: List<Stretch> {
-        follows(route, geometry.outline(ring), halvings, 0, size)
+        follows(route, geometry.outline(ring), halvings, allowed, size)
           and every stretch in route { is_traced(stretch, result) }
       }
     }

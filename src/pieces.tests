@@ -70,9 +70,11 @@ test "a moat whose two banks round to the same ring becomes a line" {
     == Shape { strokes: [bank, bank] }
 }
 
-test "all of a hazard's outline shows, however its sides overlap" (rings: samples.CoarseRings) {
+test "all of a hazard's or a road's outline shows, however its sides overlap" (
+  rings: samples.CoarseRings,
+) {
   shape = Shape { rings: samples.coarse_rings(rings) }
-  drawn = drawn_by(:hazard, shape, 0, each(6, 7, 12, 100))
+  drawn = drawn_by(each(:hazard, :road), shape, 0, each(6, 7, 12, 100))
   expect viewer.missing(shape, drawn, 1.0) == []
   expect viewer.stray(shape, drawn, 1.0) == []
   expect viewer.wrongly_filled(shape, drawn, 19, 1.0) == []

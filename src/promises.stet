@@ -59,6 +59,46 @@ pub proof fn a_line_has_no_gap(
   }
 }
 
+spec fn traces_or_lists(map: Packed, source: Feature, zoom: Zoom, stretch: Stretch) -> Bool {
+  any shape: Shape {
+    shows_or_lists(map, Feature { ..source, shape }, zoom, stretch.cell)
+      and pieces.traces(shape, stretch.points)
+  }
+}
+
+// A road or a trail that's an area keeps its whole outline, however narrow it gets.
+pub proof fn a_wide_road_has_no_gap(
+  map: Packed,
+  sources: [Feature],
+  settings: Settings,
+  source: Feature,
+  line: Stroke,
+  zoom: Zoom,
+) {
+  require sources.has(source), source.kind is :road | :trail, zoom <= settings.max_zoom
+  require any ring in source.shape.rings { line == ring + [ring[0]] }
+  require is_map_of(map, sources, settings)
+
+  spec halvings = settings.max_zoom - zoom
+  claim any route: List<Stretch> {
+    pieces.follows(route, line, halvings, settings.tolerance, settings.tile_size)
+      and every stretch in route { traces_or_lists(map, source, zoom, stretch) }
+  }
+
+  cut = pieces_at(source, zoom, settings)
+  prove every piece in cut {
+    every cell: Cell {
+      if piece.run.has(cell) {
+        shows_or_lists(map, Feature { ..source, shape: piece.shape }, zoom, cell)
+      }
+    }
+  }
+
+  prove every stretch: Stretch {
+    if pieces.is_traced(stretch, cut) { traces_or_lists(map, source, zoom, stretch) }
+  }
+}
+
 spec fn shows_stretch(map: Packed, source: Feature, zoom: Zoom, stretch: Stretch) -> Bool {
   any shape: Shape {
     shows(map, Feature { ..source, shape }, zoom, stretch.cell)
