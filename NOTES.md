@@ -19,7 +19,7 @@
 - Zooming out rounds coordinates down, so a point is always in the tile that covers its true place. A crossing is rounded to the nearest unit.
 - Of two features that are equally important, the one with the higher id is dropped first. The order of the input's lines doesn't change the map.
 - Every feature is at every zoom, unless it's dropped for size. An area with nothing left to fill, as when its hole rounds to its outline, becomes a line or a dot.
-- Where only a part of an ordinary area is too thin to fill, that part is simplified away, and isn't listed as left out. Such a part of a shelter or a hazard stays, as a line.
+- Where only a part of a road, a trail, a shelter or a hazard is too thin to fill, it stays, as a line. Such a part of any other area is simplified away, and isn't listed as left out.
 - A tile that loses all of its features is still in the map, and is empty. One that nothing reaches isn't, and asking for it is an error.
 - A tile holds its features' ids, so two different seas don't share a stored tile.
 - The size limit counts a tile's own bytes, and not the index or the list of what was left out.

@@ -1,18 +1,19 @@
 // The things that a map shows.
 import ./geometry { Shape }
 
-// An essential feature is never dropped. Kinds are in drawing order, from the bottom up. Map files
-// hold a kind's position, so changing the order changes the format.
-pub table Kind | is_essential: Bool {
-  sea          | false
-  forest       | false
-  lake         | false
-  river        | false
-  trail        | false
-  road         | false
-  sight        | false
-  hazard       | true
-  shelter      | true
+// An essential feature is never dropped. An area that keeps its thin parts has a line wherever it's
+// too thin to fill. Kinds are in drawing order, from the bottom up. Map files hold a kind's
+// position, so changing the order changes the format.
+pub table Kind | is_essential: Bool | keeps_thin_parts: Bool {
+  sea          | false              | false
+  forest       | false              | false
+  lake         | false              | false
+  river        | false              | false
+  trail        | false              | true
+  road         | false              | true
+  sight        | false              | false
+  hazard       | true               | true
+  shelter      | true               | true
 }
 
 // A number is kept as it was written, so that nothing rounds it.

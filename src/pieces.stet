@@ -222,11 +222,9 @@ pub fn cut(
   }
 
   // A shortcut could take a hazard out of a tile that it reaches, so it gets no tolerance.
-  if feature.kind.is_essential {
-    return cut_shape(with_outlines(simplify.for_zoom(feature.shape, halvings, 0)), size)
-  }
-
-  shape = simplify.for_zoom(feature.shape, halvings, tolerance)
+  leeway = if feature.kind.is_essential { 0 } else { tolerance }
+  shape = simplify.for_zoom(feature.shape, halvings, leeway)
+  if feature.kind.keeps_thin_parts { return cut_shape(with_outlines(shape), size) }
   pieces = cut_shape(shape, size)
   if pieces.is_empty() { cut_shape(with_outlines(shape), size) } else { pieces }
 }
