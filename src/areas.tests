@@ -21,6 +21,11 @@ test "every covered tile has the same ring, and a tile that's only touched has n
   expect tiles.values().all(fill => fill == [whole_tile(10)])
 }
 
+test "open sea is the same where two of its rings meet" {
+  halves: List<Ring> = [points([(0, 0), (30, 0), (30, 20)]), points([(0, 0), (30, 20), (0, 20)])]
+  expect tiles_of(halves, 10).count((_, fill) => fill == [whole_tile(10)]) == 6
+}
+
 test "a tile inside an island or a bay has no sea" {
   sea = points([(0, 0), (30, 0), (30, 30), (0, 30)])
   island = points([(8, 8), (22, 8), (22, 22), (8, 22)])
