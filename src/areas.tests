@@ -40,6 +40,16 @@ test "a tile in which the rings cancel isn't visited" (rings: samples.CoarseRing
   }
 }
 
+test "however its rings come to cover a tile, it's written one way" (drawn: samples.CoarseRings) {
+  size = each(6, 7, 18)
+  rings = samples.coarse_rings(drawn)
+  sea: Ring = points([(0, 0), (18, 0), (18, 18), (0, 18)])
+  for _, fill in tiles_of(each(rings, rings + [sea], rings + [sea] + rings), size) {
+    has_land = viewer.is_visible(geometry.Shape { rings: fill + [whole_tile(size)] })
+    expect has_land or fill == [whole_tile(size)]
+  }
+}
+
 fn sides(rings: [Ring]) -> List<(Point, Point)> {
   rings.flat_map(ring => List.filled_by(ring.size, at => (ring[at], ring[(at + 1) % ring.size])))
 }
