@@ -67,10 +67,19 @@ fn whole_tile(size: TileSize) -> Ring {
 
 // Writes a covered tile in one way, wherever its ring starts and whichever way it turns, so that
 // tiles of open sea are identical. A ring that follows the border has four corners for each lap,
-// and two laps cancel, as they do inside a large island.
+// and two laps cancel, as they do inside a large island. A tile with nothing filled gets no rings.
 fn normalize(take rings: List<Ring>, size: TileSize) -> List<Ring> {
-  laps = rings.sum(ring => if follows_border(ring, size) { ring.size / 4 } else { 0 })
+  var laps = rings.sum(ring => if follows_border(ring, size) { ring.size / 4 } else { 0 })
   rings.retain(ring => not follows_border(ring, size))
+
+  // Where the other rings only meet at seams, together they fill none of the tile, or all of it.
+  if not fills_anything(rings) {
+    rings.clear()
+  } else if not fills_anything(rings + [whole_tile(size)]) {
+    rings.clear()
+    laps += 1
+  }
+
   if laps % 2 == 1 { rings.insert(0, whole_tile(size)) }
   rings
 }
@@ -90,7 +99,7 @@ pub fn cut(rings: [Ring], size: TileSize, visit: fn(Cell, List<Ring>)) {
       cell = Cell { column, row }
       local: List<Ring> = by_column[column].map(ring => ring.map(point => cell.local(point, size)))
       fill = normalize(local, size)
-      if fills_anything(fill) { visit(cell, fill) }
+      if not fill.is_empty() { visit(cell, fill) }
     }
   }
 }
