@@ -14,6 +14,12 @@ test "open sea is one piece for each row" {
   ]
 }
 
+test "an ocean of 400 million tiles doesn't take a step for each" {
+  ocean = area(:sea, points([(0, 0), (200_000, 0), (200_000, 200_000), (0, 200_000)]))
+  expect cut(ocean, 0, 1, 10).map(piece => piece.run)
+    == List.filled_by(20_000, row => Run { row, first_column: 0, last_column: 19_999 })
+}
+
 test "an area that's too small for the zoom becomes a dot" {
   pond = area(each(:lake, :hazard), points([(65, 33), (70, 33), (70, 38)]))
   expect cut(pond, 4, 1, 10).map(piece => piece.shape) == [Shape { strokes: [points([(4, 2)])] }]
