@@ -50,6 +50,17 @@ test "however its rings come to cover a tile, it's written one way" (drawn: samp
   }
 }
 
+test "the visits grow with an area's shore, and not with what it covers" (
+  pairs: samples.CoarsePairs,
+) {
+  ring: Ring = pairs.map(((x, y)) => Point { x: 100 * x, y: 100 * y })
+  shore_tiles =
+    geometry.sides(ring).sum(((a, b)) => ((b.x - a.x).abs() + (b.y - a.y).abs()) / 3 + 4)
+  var visits = 0
+  cut([ring], 3, (_, _) => visits += 1)
+  expect visits <= 2 * shore_tiles
+}
+
 fn sides(rings: [Ring]) -> List<(Point, Point)> {
   rings.flat_map(ring => List.filled_by(ring.size, at => (ring[at], ring[(at + 1) % ring.size])))
 }
