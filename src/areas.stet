@@ -1,8 +1,9 @@
 // Cuts filled areas into tiles.
 import ./bands { Axis }
 import ./geometry { Point, Ring }
-import ./grid { Cell, TileSize }
+import ./grid { Cell, Run, TileSize }
 import ./shore { Shore }
+import ./squeeze { Squeeze }
 
 // Clips rings to each band that they reach. A ring comes back into a band through the edge that it
 // left by, so joining its sections in order closes each gap along that edge.
@@ -91,15 +92,19 @@ fn fills_anything(rings: [Ring]) -> Bool {
   rings.sum(ring => ring.count(corner => corner == first[0])) == 1 or not Shore.of(rings).is_empty()
 }
 
-// Visits each tile that the area fills any of, with rings that are measured from its corner.
-pub fn cut(rings: [Ring], size: TileSize, visit: fn(Cell, List<Ring>)) {
+// Visits the tiles that the area fills any of, with rings that are measured from a tile's corner.
+// Open water comes as a run at a time, but each of the singles comes alone.
+pub fn cut(rings: [Ring], singles: [Cell], size: TileSize, visit: fn(Run, List<Ring>)) {
+  if rings.is_empty() { return }
+  singles_by_row = singles.group_by(cell => cell.row)
   for row, strip in clip_to_bands(rings, :y, size) {
-    by_column = clip_to_bands(strip, :x, size)
+    narrow = Squeeze.of(strip, singles_by_row.get(row) else [], size)
+    by_column = clip_to_bands(strip.map(ring => ring.map(corner => narrow.apply(corner))), :x, size)
     for column in by_column.keys().sorted() {
       cell = Cell { column, row }
       local: List<Ring> = by_column[column].map(ring => ring.map(point => cell.local(point, size)))
       fill = normalize(local, size)
-      if not fill.is_empty() { visit(cell, fill) }
+      if not fill.is_empty() { visit(narrow.run_of(cell), fill) }
     }
   }
 }

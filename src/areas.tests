@@ -3,7 +3,10 @@ import ./viewer
 
 fn tiles_of(rings: [Ring], size: TileSize) -> Map<Cell, List<Ring>> {
   var tiles = Map<Cell, List<Ring>>()
-  cut(rings, size, (cell, fill) => tiles[cell] = fill)
+  cut(rings, [], size, (run, fill) => {
+    for column in run.first_column..=run.last_column { tiles[Cell { column, row: run.row }] = fill }
+  })
+
   tiles
 }
 
@@ -57,7 +60,7 @@ test "the visits grow with an area's shore, and not with what it covers" (
   shore_tiles =
     geometry.sides(ring).sum(((a, b)) => ((b.x - a.x).abs() + (b.y - a.y).abs()) / 3 + 4)
   var visits = 0
-  cut([ring], 3, (_, _) => visits += 1)
+  cut([ring], [], 3, (_, _) => visits += 1)
   expect visits <= 2 * shore_tiles
 }
 

@@ -17,8 +17,8 @@ pub fn Run.has(self, cell: Cell) -> Bool {
   cell.row == @row and @first_column <= cell.column <= @last_column
 }
 
-pub fn Run.is_followed_by(self, cell: Cell) -> Bool {
-  cell.row == @row and cell.column == @last_column + 1
+pub fn Run.is_followed_by(self, next: Run) -> Bool {
+  next.row == @row and next.first_column == @last_column + 1
 }
 
 // Measures a point from the tile's north-west corner.

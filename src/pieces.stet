@@ -7,8 +7,8 @@ import ./shore { Shore }
 import ./simplify { Halvings, Tolerance }
 import ./strokes { Stretch }
 
-// The feature draws this shape in each tile of the run. So a sea needs memory for its coast, and
-// hardly any for its open water.
+// The feature draws this shape in each tile of the run. So a sea needs time and memory for its
+// coast, and hardly any for its open water.
 pub data Piece { run: Run, shape: Shape }
 
 // The route leads from one end of the line to the other with no gap, and each stretch is in its own
@@ -110,18 +110,19 @@ spec fn are_real(pieces: [Piece]) -> Bool {
   every piece in pieces { piece.run.first_column <= piece.run.last_column }
 }
 
-fn add_piece(edit pieces: List<Piece>, cell: Cell, take shape: Shape) {
+fn add_piece(edit pieces: List<Piece>, run: Run, take shape: Shape) {
+  require run.first_column <= run.last_column
   proved require are_real(pieces)
   claim are_real(pieces)
   claim every place: Cell, drawn: Shape {
     have(pieces, place, drawn)
-      == (have(old pieces, place, drawn) or (place == cell and drawn == shape))
+      == (have(old pieces, place, drawn) or (run.has(place) and drawn == shape))
   }
 
-  if pieces.last() is some(last) and last.run.is_followed_by(cell) and last.shape == shape {
-    pieces[pieces.size - 1].run.last_column = cell.column
+  if pieces.last() is some(last) and last.run.is_followed_by(run) and last.shape == shape {
+    pieces[pieces.size - 1].run.last_column = run.last_column
   } else {
-    pieces.push(Piece { run: Run.of(cell), shape })
+    pieces.push(Piece { run, shape })
   }
 }
 
@@ -137,19 +138,20 @@ fn cut_shape(shape: Shape, size: TileSize) -> List<Piece> {
 
   var pieces = List<Piece>(), unplaced = strokes_by_cell(shape.strokes, size)
   spec all = unplaced
-  areas.cut(shape.rings, size, (cell, rings) => {
+  areas.cut(shape.rings, unplaced.keys(), size, (run, rings) => {
     invariant are_real(pieces) and (not shape.rings.is_empty() or pieces.is_empty())
     invariant every stretch: Stretch {
       if is_filed(stretch, all) { is_filed(stretch, unplaced) or is_traced(stretch, pieces) }
     }
 
     invariant every stretch: Stretch {
-      if is_filed(stretch, unplaced) or is_drawn(stretch, pieces) { is_filed(stretch, all) }
+      if is_filed(stretch, unplaced) { is_filed(stretch, all) }
     }
 
     var part = Shape { rings }
+    cell = Cell { column: run.first_column, row: run.row }
     if unplaced.swap_remove(cell) is some(here) { part.strokes = strokes_beyond(rings, here) }
-    add_piece(edit pieces, cell, part)
+    add_piece(edit pieces, run, part)
   })
 
   for cell, here in unplaced {
@@ -167,10 +169,10 @@ fn cut_shape(shape: Shape, size: TileSize) -> List<Piece> {
     }
 
     invariant every stretch: Stretch {
-      if is_drawn(stretch, pieces) { is_filed(stretch, all) }
+      if shape.rings.is_empty() and is_drawn(stretch, pieces) { is_filed(stretch, all) }
     }
 
-    add_piece(edit pieces, cell, Shape { strokes: here })
+    add_piece(edit pieces, Run.of(cell), Shape { strokes: here })
   }
 
   prove every part: Stretch {

@@ -41,6 +41,15 @@ test "a hazard's thin arm still shows in the next tile" {
   }
 }
 
+test "a speck of a hole in a wide hazard is drawn in its own tile alone" {
+  flood = points([(0, 0), (90, 0), (90, 30), (0, 30)])
+  hazard = Feature { ..area(:hazard, flood), shape: Shape { rings: [flood, points([(45, 15)])] } }
+  middle = cut(hazard, 0, 0, 10).filter(piece => piece.run.row == 1 and piece.run.first_column < 9)
+  expect middle.map(
+    piece => (piece.run.first_column, piece.run.last_column, piece.shape.strokes.size)
+  ) == [(0, 3, 0), (4, 4, 1), (5, 8, 0)]
+}
+
 fn drawn_by(kind: Kind, shape: Shape, halvings: Halvings, size: TileSize) -> Shape {
   var whole = Shape {}
   for piece in cut(Feature { id: 1, kind, importance: 0, shape }, halvings, 1, size) {

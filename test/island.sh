@@ -25,3 +25,9 @@ mkfifo input
 "$PROGRAM" build - -o island.map --max-zoom 0 --limit 5 < input 2> warnings |
   { exec <&-; cat island.jsonl > input; }
 grep -F 'tile 0/0/0 is over the limit of 5 bytes' warnings
+
+# The largest sea there can be, with the default options.
+far=1000000000
+echo "{\"id\":1,\"kind\":\"sea\",\"importance\":0,\"area\":[[[-$far,-$far],[$far,-$far],[$far,$far],[-$far,$far]]]}" |
+  "$PROGRAM" build - -o ocean.map
+"$PROGRAM" inspect ocean.map 4/-200000/200000 | grep -x '  move 0,0 line 4096,0 4096,4096 0,4096 close'
