@@ -31,6 +31,10 @@ test "reads lines and areas, and skips blank lines" {
   expect parse("").is_empty()
 }
 
+test "a blank first line is skipped, even after a byte-order mark" {
+  expect refusal("\u{feff}\r\n" + road_with(`"point":[0,0]`)) == "accepted"
+}
+
 test "a misspelled shelter is refused, so that it can't be dropped as something else" {
   expect refusal(`{"id":1,"kind":"Shelter","importance":1,"point":[0,0]}`)
     == `1: "kind": must be sea, forest, lake, river, trail, road, sight, hazard or shelter`
