@@ -35,6 +35,11 @@ test "a blank first line is skipped, even after a byte-order mark" {
   expect refusal("\u{feff}\r\n" + road_with(`"point":[0,0]`)) == "accepted"
 }
 
+test "a byte-order mark changes no verdict" {
+  source = each("", " ", "\n", "\r\n\n") + each("", "road", road_with(`"point":[0,0]`))
+  expect refusal("\u{feff}{source}") == refusal(source)
+}
+
 test "a misspelled shelter is refused, so that it can't be dropped as something else" {
   expect refusal(`{"id":1,"kind":"Shelter","importance":1,"point":[0,0]}`)
     == `1: "kind": must be sea, forest, lake, river, trail, road, sight, hazard or shelter`
