@@ -4,6 +4,8 @@ import json { Json }
 import ./features { Feature, Id, Kind, Property, Value }
 import ./geometry { Coordinate, Point, Shape }
 
+const byte_order_mark = "\u{feff}"
+
 pub data BadLine { number: Int, reason: Text }
 
 type Pair = (Coordinate, Coordinate)
@@ -70,6 +72,10 @@ spec fn is_line_or_area(shape: Shape) -> Bool {
   shape.strokes.size == if shape.rings.is_empty() { 1 } else { 0 }
 }
 
+fn lines_of(source: [u8]) -> List<[u8]> {
+  (source.strip_prefix(byte_order_mark) else source).lines()
+}
+
 pub fn parse(source: [u8]) -> List<Feature> {
   // The promises about a built map rely on these.
   claim if succeeds { features.have_distinct_ids(result) }
@@ -78,7 +84,7 @@ pub fn parse(source: [u8]) -> List<Feature> {
   }
 
   var parsed = List<Feature>(), line_of_id = Map<Id, Int>()
-  for index, line in source.lines() {
+  for index, line in lines_of(source) {
     invariant features.have_distinct_ids(parsed)
     invariant every earlier in parsed {
       line_of_id.has(earlier.id) and is_line_or_area(earlier.shape)
