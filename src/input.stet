@@ -83,8 +83,15 @@ pub fn parse(source: [u8]) -> List<Feature> {
     every feature in result { is_line_or_area(feature.shape) }
   }
 
+  // No shelter is lost on the way in: each line that isn't blank gives a feature.
+  claim if succeeds {
+    result.size == lines_of(source).count(line => not line.trim().is_empty())
+  }
+
+  lines = lines_of(source)
   var parsed = List<Feature>(), line_of_id = Map<Id, Int>()
-  for index, line in lines_of(source) {
+  for index, line in lines {
+    invariant parsed.size == lines[..index].count(done => not done.trim().is_empty())
     invariant features.have_distinct_ids(parsed)
     invariant every earlier in parsed {
       line_of_id.has(earlier.id) and is_line_or_area(earlier.shape)

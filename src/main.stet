@@ -53,6 +53,8 @@ table Exit     | code: u8 {
 }
 
 fn complain(exit: Exit, message: Str) -> u8 {
+  claim io.report called
+
   io.report(exit.code, "tourtiles: {system.unquoted_line(message)}")
 }
 
@@ -90,6 +92,8 @@ data OutIsInput {}
 data Unwritable { cause: io.Error }
 
 fn read_features(source: Path?, out: Path) -> List<Feature> {
+  claim before input.parse(text) { last io.Reader.read_all returned all and text == all }
+
   contents = io.reader_or_stdin(source).read_all()
   would_lose_input = is_input(out, source, contents) catch cause { fail Unwritable { cause } }
   if would_lose_input { fail OutIsInput {} }

@@ -27,6 +27,8 @@ pub type Thinned {
   // Nothing is dropped from a tile that fits, and dropping stops as soon as it does.
   claim @dropped.is_empty() or tile.encode(@kept + @dropped).size > @limit
   claim if @dropped.first() is some(next) { tile.encode(@kept + [next]).size > @limit }
+  // That one is the most important, so a bulky minor feature is no excuse to drop the rest.
+  claim every goes in @dropped { goes.importance <= @dropped[0].importance }
 
 // Lower comes first. Ties go by id, so that neighbouring tiles make the same choice.
 fn priority(feature: Feature) -> (Bool, Int, Int) {
