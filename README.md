@@ -85,7 +85,7 @@ The deepest zoom has the input's own grid, and each zoom above it halves every c
 | `--tolerance` | 1 | How many of a zoom's units simplifying may move a line. Shelters and hazards are only rounded to the zoom's grid |
 | `--limit` | 65536 | The most bytes for one tile |
 
-FORMAT.md describes the file, for anyone who writes a viewer. A build works in memory: a million features (340 MB) at nine zooms took 42 seconds and 1.6 GB.
+FORMAT.md describes the file, for anyone who writes a viewer. A build works in memory: a million features (340 MB) at nine zooms took 42 seconds and 1.6 GB. It also needs room for each tile that a line or a shore crosses: a sea across the whole grid took 7 seconds and 0.5 GB with the default options, and smaller tiles take more in proportion.
 
 ## What's proved, and what's tested
 
@@ -93,19 +93,20 @@ Proved of every build that finishes, at every zoom. The first three are in src/p
 - **No road has a gap.** A line's stretches form one unbroken route from its start to its end, each within its own tile. Every stretch is in the map, unless its tile lists the line as left out. The route goes through each bend of the simplified line, and that line is within the tolerance of every point that was put in, once those are rounded to the zoom's grid. A road or a trail that's an area has such a route around each ring.
 - **No shelter or hazard is lost.** Whatever the limit and the tolerance, its point, its line or each ring's outline has such a route, with no tolerance, and all of it is in the map with the feature's properties. A stretch of an outline is there as a line, or else was judged to be the edge of the tile's fill. That judgment is only tested.
 - **Nothing vanishes.** Every feature is in some tile, or is listed as left out of one. Each tile holds or lists all that was cut into it, and nothing else.
-- **Less important features go first.** Apart from shelters and hazards, nothing stays in a tile while something more important goes. Nothing goes from a tile that fits, and a thinned tile wouldn't fit with the first of its dropped features put back.
+- **Less important features go first.** Apart from shelters and hazards, nothing stays in a tile while something more important goes. Nothing goes from a tile that fits, and a thinned tile wouldn't fit with the most important of its dropped features put back.
 - **An oversized tile is reported.** It has only shelters and hazards left. Once the map is saved, a warning gives that tile's place and size, no other tile gets one, and the build's code is 4 if there's a warning and 0 if there isn't.
-- **Identical tiles are stored once.** No tile has two entries in the index, and each entry leads to its own tile's bytes in the file.
-- The program changes no file, except by saving the map that it has just built from all the features that it read.
+- **Identical tiles are stored once.** No tile has two entries in the index, and each entry leads to its own tile's bytes in the file. Identical here means byte for byte.
+- The program changes no file, except by saving the map that it has just built from all that it read, with a feature for each line that isn't blank.
 
 These proofs stop at the encoders. They show that the file holds what the encoders made of the right tiles, index and omitted ids, but not that those bytes read back. Nor do they show that a build finishes. Reading a map is only tested, apart from the index's check of its tiles' bounds, and the lookups of a tile's entry and of its omitted ids.
 
 Only tested, mostly on generated shapes and maps:
-- Between its bends, a cut line or outline stays within a unit of its course.
+- A line or an outline takes its bends in order, and once cut, stays within a unit of its course between them.
 - Away from its shore, an area fills the same places in the map as in the input, holes included. An outline is left undrawn only where filled ground lies along it, and an area that fills nothing becomes a line or a dot.
-- No feature is in a tile twice, and the order of the input doesn't change the map.
+- Tiles that an area wholly covers draw it alike, so that open sea is shared, and cutting an area takes time for its shore and not for its open water.
+- A feature that's in the map draws something. No feature is in a tile twice, and the order of the input doesn't change the map.
 - Tiles, the index and the list of what was left out read back as written, and damage is refused. A second reader, written from FORMAT.md, checks the rules and the fills again on a map of 20,000 features.
-- A crash or a failing disk leaves the old map or the new one.
+- A crash or a failing disk leaves the old map or the new one, and a build doesn't write over its input.
 - Reading the input, and what the commands print.
 
 Checked at run time: checksums, on each part of a map that's read, and arithmetic and indexes, which stop the program instead of going wrong.
