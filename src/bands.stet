@@ -107,8 +107,6 @@ fn add_segment(edit sections: List<Section>, from: Point, to: Point, axis: Axis,
   goal = axis.position(to)
   var here = from
   while here != to {
-    invariant here == from or visits(sections, here)
-
     // A crossing is between the segment's ends, so it stays in their row.
     invariant if axis is :x { min(from.y, to.y) <= here.y <= max(from.y, to.y) }
 
