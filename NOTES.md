@@ -1,11 +1,7 @@
 # Notes
 
 ## Open questions for the owner
-- **Should a road that's dropped from a crowded tile also go from its neighbours?** Today it stays in them, and ends at the crowded tile's edge. Removing it there would drop it ahead of less important features, which the spec forbids.
-- **May a small feature use the room that a larger, more important one couldn't?** Today it may not, since less important features go first. So one very large feature can empty a tile of all that ranks below it.
-- **Should a map with a tile over the limit be written at all?** Today it is, with the tile whole, and the build reports it and exits with a code of its own.
 - **Should a river, a lake, a forest or a sea keep the parts that are too thin to fill?** Today they're simplified away unlisted, so zoomed out, a river that's an area can have long gaps. They could stay as lines, as a road's do, but every speck of an island would then take room.
-- **Should a sea that comes as many features share its tiles?** Today a tile holds its features' ids, so a sea that's given as 400 squares is stored as 400 tiles. Sharing them would mean leaving a sea's id out of its tiles.
 - **Should a sketch show a hazard that's inside a shelter's area?** Today the shelter covers it, and only the legend has it. If the hazard were on top, it would hide a hut in a flood zone.
 - **Should an empty input be refused?** Today it makes an empty map, so if the program that feeds `build -` fails without any output, a good map is replaced.
 
@@ -22,6 +18,10 @@
 - A point on a tile's edge, or a line along it, is in the tile to the east or south. A line that only touches an edge stays in its own tile, and one through a corner goes straight to the opposite tile.
 - Zooming out rounds coordinates down, so a point is always in the tile that covers its true place. A crossing is rounded to the nearest unit.
 - Of two features that are equally important, the one with the higher id is dropped first. The order of the input's lines doesn't change the map.
+- Dropping goes strictly by importance, even if that leaves room unused. So one very large feature can empty a tile of all that ranks below it, apart from shelters and hazards.
+- A road that's dropped from one tile stays in its neighbours, and ends at the crowded tile's edge.
+- A map with an oversized tile is written, with that tile whole, and is reported with exit code 4.
+- Tiles keep their features' ids, so separate seas share no tiles.
 - Every feature is at every zoom, unless it's dropped for size. An area with nothing left to fill, as when its hole rounds to its outline, becomes a line or a dot.
 - Where only a part of a road, a trail, a shelter or a hazard is too thin to fill, it stays, as a line. The rest of that stretch of outline is stored with it, which can double the feature's bytes in that tile. A thin part of any other area is simplified away, and isn't listed as left out.
 - A tile that loses all of its features is still in the map, and is empty. One that nothing reaches isn't, and asking for it is an error.

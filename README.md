@@ -74,6 +74,8 @@ One JSON object on each line, as in examples/island.jsonl:
 
 Coordinates are whole numbers within a billion of zero. x grows to the east, and y to the south.
 
+Give a sea as one feature, with as many rings as it needs. They may lie side by side. A tile holds its features' ids, so separate seas share no tiles, and a sea that's split into many features takes far more room.
+
 ## Zooms and tiles
 
 The deepest zoom has the input's own grid, and each zoom above it halves every coordinate. At each zoom, tile `ZOOM/X/Y` has its north-west corner at X and Y times the tile size. X and Y may be negative.

@@ -71,6 +71,18 @@ test "each oversized tile is named, even where several share their bytes" with s
   })
 }
 
+test "a sea's rings share their tiles, and separate seas don't" with scenarios {
+  with_tool(() => {
+    (west, east) = ("[[0,0],[9,0],[9,9],[0,9]]", "[[9,0],[18,0],[18,9],[9,9]]")
+    sea = `"kind":"sea","importance":0,"area"`
+    command = "build - -o map --max-zoom 0 --tile-size 9"
+    whole = run_command(command, input: "\{\"id\":1,{sea}:[{west},{east}]}")
+    split = run_command(command, input: "\{\"id\":1,{sea}:[{west}]}\n\{\"id\":2,{sea}:[{east}]}")
+    expect whole.stdout.ends_with("2 tiles at zooms 0 to 0, stored as 1 distinct\n")
+    expect split.stdout.ends_with("2 tiles at zooms 0 to 0, stored as 2 distinct\n")
+  })
+}
+
 test "inspects a tile's pool, properties and steps" with scenarios {
   with_map(1000, () => {
     expect run_command("inspect map 1/1/0") == printed("""
