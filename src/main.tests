@@ -6,9 +6,10 @@ import server/scenarios {
 
 const bay: [u8] = embed "../test/bay.jsonl"
 const build_bay = "build bay -o map --max-zoom 1 --tile-size 16"
+const park: [u8] = embed "../test/park.jsonl"
 
 fn with_tool(scene: fn()) {
-  scenarios.run(main, autostart: false, files: [("bay", bay)], scene)
+  scenarios.run(main, autostart: false, files: [("bay", bay), ("park", park)], scene)
 }
 
 // Runs the scene after building the bay's map with this size limit.
@@ -181,6 +182,16 @@ test "features that come by standard input aren't written over" with scenarios {
     expect run_command("build - -o bay", input: bay)
       == refused(2, "--out is the input (see --help)")
     expect read_file("bay") == bay.utf8()
+  })
+}
+
+const not_a_map = "--out exists and isn't a map (see --help)"
+
+test "features aren't written over by a map of some of them, or of others" with scenarios {
+  with_tool(() => {
+    expect run_command("build - -o park", input: park.lines()[0]) == refused(2, not_a_map)
+    expect run_command("build bay -o park") == refused(2, not_a_map)
+    expect read_file("park") == park.utf8()
   })
 }
 
