@@ -20,6 +20,25 @@ import ./wire
 claim before io.save(_, bytes, _) { last build_map returned packed and bytes == packed.bytes }
 claim never uses files except [files.read, io.save]
 
+// A file is replaced only if it was empty or began as a map does, when it was last looked at. That
+// look comes after the building, which may take minutes.
+claim before io.save(out, _, _) {
+  last io.stat(path) returned found
+    and path == out
+    and if found is some(existing) {
+      existing.kind is not :file
+        or existing.size == 0
+        or (last io.File.read_exact(file, at, _) returned start
+          and file.name == out.display()
+          and at == 0
+          and start == "TOURMAP1".bytes)
+    }
+}
+
+claim before io.save(_, _, _) {
+  after build_map(_, _) returned _ { io.stat called }
+}
+
 // Cuts roads, lakes and sights into map tiles that work offline.
 type Command =
   | build(features: cli.FileOrDash, BuildOptions)        // make a map from features in JSON Lines

@@ -1,4 +1,5 @@
 // These tests run the real main on a simulated machine.
+import file_details
 import server/scenarios {
   CommandResult, check_all_or_nothing, check_concurrent, read_file, read_file_bytes, run_command,
   write_file,
@@ -7,6 +8,7 @@ import server/scenarios {
 const bay: [u8] = embed "../test/bay.jsonl"
 const build_bay = "build bay -o map --max-zoom 1 --tile-size 16"
 const park: [u8] = embed "../test/park.jsonl"
+const build_park = "build park -o map --max-zoom 0 --tile-size 16"
 
 fn with_tool(scene: fn()) {
   scenarios.run(main, autostart: false, files: [("bay", bay), ("park", park)], scene)
@@ -192,6 +194,60 @@ test "features aren't written over by a map of some of them, or of others" with 
     expect run_command("build - -o park", input: park.lines()[0]) == refused(2, not_a_map)
     expect run_command("build bay -o park") == refused(2, not_a_map)
     expect read_file("park") == park.utf8()
+  })
+}
+
+test "a file is replaced just if it's empty or begins as a map does" (rest: List<u8>)
+    with scenarios {
+  held = concat([each("", "TOURMAP", "TOURMAP1", "TOURMAP2", "tourmap1", " TOURMAP1"), rest])
+  with_tool(() => {
+    write_file("out", held)
+    built = run_command("build bay -o out")
+    if held.is_empty() or held.starts_with("TOURMAP1") {
+      expect built == run_command("build bay -o new")
+      expect read_file_bytes("out") == read_file_bytes("new")
+    } else {
+      expect built == refused(2, not_a_map)
+      expect read_file_bytes("out") == held
+    }
+  })
+}
+
+test "a damaged map or an empty file is rebuilt" with scenarios {
+  with_tool(() => {
+    write_file("map", each("TOURMAP1 and then damage", "TOURMAP1", ""))
+    expect run_command(build_park)
+      == printed("wrote 153 bytes: 2 tiles at zooms 0 to 0, stored as 2 distinct")
+  })
+}
+
+test "an --out that isn't a map is refused before any complaint about the features" with scenarios {
+  (source, input) = each(("-", "road"), ("-", ""), ("none", ""), (".", ""))
+  with_tool(() => {
+    expect run_command("build {source} -o park", input: input) == refused(2, not_a_map)
+    expect run_command("build park -o park") == refused(2, "--out is the input (see --help)")
+  })
+}
+
+test "a file that appears while the features are awaited isn't written over" with scenarios {
+  with_tool(() => {
+    building = scenarios.start_command("build - -o out", piped_input: bay)
+    scenarios.wait(1s)
+    write_file("out", "notes")
+    building.close_input()
+    expect building.wait_for_exit(1m) == 2
+    expect read_file("out") == "notes"
+  })
+}
+
+test "an --out that can be written but not read is left alone" with scenarios {
+  with_tool(() => {
+    held = each("notes", "TOURMAP1")
+    write_file("out", held)
+    scenarios.main_host().run_function(() => file_details.chmod("out", 0o200))
+    expect run_command("build {each("bay", "-")} -o out", input: "road")
+      == refused(3, `"out": permission denied`)
+    expect read_file("out") == held
   })
 }
 

@@ -3,6 +3,7 @@
 set -eu
 
 hut='{"id":1,"kind":"shelter","importance":0,"point":[3,4]}'
+mill='{"id":2,"kind":"sight","importance":0,"point":[5,6]}'
 failures=0
 
 wrong() {
@@ -30,6 +31,23 @@ do
     echo "$hut" | cmp -s - "$out" || wrong "$build -o $out: the features are lost"
   done
 done
+
+# So do features that were filtered on their way in, and those that weren't the input at all.
+echo "$hut" > other
+for build in 'grep -v sight features | "$PROGRAM" build -' '"$PROGRAM" build other'; do
+  for out in features ./features soft hard; do
+    printf '%s\n' "$hut" "$mill" | tee hard wanted > features
+    exits_with 2 "$build -o $out"
+    cmp -s wanted "$out" || wrong "$build -o $out: the features are lost"
+  done
+done
+
+# A link counts as what it leads to: here nothing, and then a map. A device is just written to.
+ln -s target link
+for out in link link /dev/null; do
+  exits_with 0 "\"\$PROGRAM\" build other -o $out"
+done
+exits_with 0 'test -L link && "$PROGRAM" list target'
 
 # An empty file has nothing to lose.
 exits_with 0 'touch empty; "$PROGRAM" build - -o empty < /dev/null'
