@@ -13,6 +13,7 @@
 5. Identical tiles, such as those of the open sea, are stored once.
 6. A tile shows what was put in: the same places, to within the simplification, and the same properties.
 7. A failed build leaves the old map as it was, and a damaged map is refused, never misread.
+8. A build never replaces a file that holds something other than a map.
 
 ## Other rules
 - A point on a tile's edge, or a line along it, is in the tile to the east or south. A line that only touches an edge stays in its own tile, and one through a corner goes straight to the opposite tile.
@@ -29,5 +30,6 @@
 - The first bad line of the input stops the build. Unknown fields and repeated ids are bad, and blank lines are skipped.
 - A build prints its warnings before its summary. If either can't be printed, the exit code still says what became of the map.
 - A build refuses to write over its input, even if that comes through a pipe. An exact copy of the input is refused too.
+- A build complains first that --out is the input, then that it isn't a map or can't be read, and only then of the features, even if their file is missing. It looks at --out again just before it saves.
 - A command checks only the parts of a map that it reads, so one damaged tile doesn't spoil the others.
 - In a sketch, a shelter covers all else in its character, and a hazard all but a shelter.

@@ -58,7 +58,9 @@ $ tmp/main sketch tmp/island.map 1/1/0 --width 48
 
 `list MAP` prints every tile with its size, and `omitted MAP TILE` covers just one tile. In both, `4/0..15/2` means columns 0 to 15 of a row. `build -` reads standard input.
 
-The exit code is 0 on success, 1 for bad features, a damaged map or a tile that isn't there, 2 for a bad command line or a file that can't be read, and 3 if the map can't be written. **It's 4 if the map was written, but some tile is over the limit** with only shelters and hazards left. Those tiles are named on standard error, and marked by `list`.
+A build replaces an existing file only if it's empty or begins with `TOURMAP1`, as a map does, so a map that's damaged further in can be rebuilt. A link counts as the file that it leads to.
+
+The exit code is 0 on success, 1 for bad features, a damaged map or a tile that isn't there, 2 for a bad command line, an `--out` that isn't a map or an input that can't be read, and 3 if the map can't be written or `--out` can't be read to tell what it is. **It's 4 if the map was written, but some tile is over the limit** with only shelters and hazards left. Those tiles are named on standard error, and marked by `list`.
 
 ## The input
 
@@ -99,6 +101,7 @@ Proved of every build that finishes, at every zoom. The first three are in src/p
 - **An oversized tile is reported.** It has only shelters and hazards left. Once the map is saved, a warning gives that tile's place and size, no other tile gets one, and the build's code is 4 if there's a warning and 0 if there isn't.
 - **Identical tiles are stored once.** No tile has two entries in the index, and each entry leads to its own tile's bytes in the file. Identical here means byte for byte.
 - The program changes no file, except by saving the map that it has just built from all that it read, with a feature for each line that isn't blank.
+- **Only a map is replaced.** Between building the map and saving it, the build looked at `--out`, and found no regular file, an empty one or one that begins with `TOURMAP1`. What another program writes there during the save itself can still be lost.
 
 These proofs stop at the encoders. They show that the file holds what the encoders made of the right tiles, index and omitted ids, but not that those bytes read back. Nor do they show that a build finishes. Reading a map is only tested, apart from the index's check of its tiles' bounds, and the lookups of a tile's entry and of its omitted ids.
 
@@ -108,7 +111,7 @@ Only tested, mostly on generated shapes and maps:
 - Tiles that an area wholly covers draw it alike, so that open sea is shared, and cutting an area takes time for its shore and not for its open water.
 - A feature that's in the map draws something. No feature is in a tile twice, and the order of the input doesn't change the map.
 - Tiles, the index and the list of what was left out read back as written, and damage is refused. A second reader, written from FORMAT.md, checks the rules and the fills again on a map of 20,000 features.
-- A crash or a failing disk leaves the old map or the new one, and a build doesn't write over its input.
+- A crash or a failing disk leaves the old map or the new one, and a build doesn't write over its input. It does replace an empty file or a damaged map.
 - Reading the input, and what the commands print.
 
 Checked at run time: checksums, on each part of a map that's read, and arithmetic and indexes, which stop the program instead of going wrong.

@@ -125,6 +125,9 @@ pub fn Writer.finish(self) -> Packed {
   }
 }
 
+// Whether the file is meant to be a map, however damaged the rest of it is.
+pub fn has_magic(path: Path) -> Bool { io.open(path).read_exact(0, magic.size) == magic.bytes }
+
 pub data NotAMap {}
 
 // An open map. Only its index is in memory, and a tile is read when it's asked for.

@@ -107,15 +107,33 @@ fn is_input(out: Path, source: Path?, contents: [u8]) -> Bool {
   not contents.is_empty() and io.stat(out)?.size == contents.size and io.read(out) == contents
 }
 
+// Only a regular file counts, since a save doesn't replace a folder, a pipe or a device.
+fn holds_other_data(out: Path) -> Bool {
+  found = io.stat(out) else return false
+  found.kind is :file and found.size != 0 and not archive.has_magic(out)
+}
+
 data OutIsInput {}
+data OutIsNotAMap {}
 data Unwritable { cause: io.Error }
 
+fn check_replaceable(out: Path) {
+  would_lose_data = holds_other_data(out) catch cause { fail Unwritable { cause } }
+  if would_lose_data { fail OutIsNotAMap {} }
+}
+
+// A wrong --out is reported before any fault of the features, even that they can't be read.
 fn read_features(source: Path?, out: Path) -> List<Feature> {
   claim before input.parse(text) { last io.Reader.read_all returned all and text == all }
 
-  contents = io.reader_or_stdin(source).read_all()
+  contents = io.reader_or_stdin(source).read_all() catch cause {
+    check_replaceable(out)
+    fail cause
+  }
+
   would_lose_input = is_input(out, source, contents) catch cause { fail Unwritable { cause } }
   if would_lose_input { fail OutIsInput {} }
+  check_replaceable(out)
   input.parse(contents)
 }
 
@@ -153,6 +171,8 @@ fn run_build(source: cli.FileOrDash, options: BuildOptions) -> u8 {
     limit: options.limit,
   })
 
+  // Another program may have written the file while the map was being built.
+  check_replaceable(options.out.path())
   io.save(options.out.path(), packed.bytes) catch cause { fail Unwritable { cause } }
   code = warn_of_oversized(packed.index)
   print_summary(packed)
@@ -200,6 +220,7 @@ fn main() -> u8 {
   run(command) catch e {
     match e {
       OutIsInput(_) => cli.report(cli.invalid("tourtiles", "--out is the input"))
+      OutIsNotAMap(_) => cli.report(cli.invalid("tourtiles", "--out exists and isn't a map"))
       input.BadLine(bad) => complain(:bad_data, "line {bad.number}: {bad.reason}")
       archive.NotAMap(_) => complain(:bad_data, "this isn't a map file")
       wire.Damaged(_) => complain(:bad_data, "the map file is damaged")

@@ -231,7 +231,8 @@ test "an --out that isn't a map is refused before any complaint about the featur
 
 test "a file that appears while the features are awaited isn't written over" with scenarios {
   with_tool(() => {
-    building = scenarios.start_command("build - -o out", piped_input: bay)
+    building = scenarios.start_command("build - -o out")
+    building.type_bytes(bay)
     scenarios.wait(1s)
     write_file("out", "notes")
     building.close_input()
@@ -246,7 +247,7 @@ test "an --out that can be written but not read is left alone" with scenarios {
     write_file("out", held)
     scenarios.main_host().run_function(() => file_details.chmod("out", 0o200))
     expect run_command("build {each("bay", "-")} -o out", input: "road")
-      == refused(3, `"out": permission denied`)
+      == refused(3, `"out": access is denied`)
     expect read_file("out") == held
   })
 }
