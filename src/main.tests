@@ -165,6 +165,15 @@ test "reads standard input, which may be empty" with scenarios {
   })
 }
 
+test "an empty input doesn't wipe out a map" with scenarios {
+  with_map(1000, () => {
+    before = read_file_bytes("map")
+    expect run_command("build - -o map", input: each("", "\n  \n"))
+      == refused(1, "the input has no features")
+    expect read_file_bytes("map") == before
+  })
+}
+
 test "a refused build leaves the files as they were" with scenarios {
   with_map(1000, () => {
     before = read_file_bytes("map")
