@@ -20,6 +20,9 @@ import ./wire
 claim before io.save(_, bytes, _) { last build_map returned packed and bytes == packed.bytes }
 claim never uses files except [files.read, io.save]
 
+// No map is made from nothing.
+claim before build_map(sources, _) { not sources.is_empty() }
+
 // A file is replaced only if it was empty or began as a map does, when it was last looked at. That
 // look comes after the building, which may take minutes.
 claim before io.save(out, _, _) {

@@ -174,6 +174,23 @@ test "an empty input doesn't wipe out a map" with scenarios {
   })
 }
 
+table Blank       | text: Str {
+  space           | " "
+  tab             | "\t"
+  carriage_return | "\r"
+  line_feed       | "\n"
+}
+
+test "no blank input makes a map, from a file or a pipe" (blanks: List<Blank>) with scenarios {
+  input = each("", "\u{feff}") + blanks.map(blank => blank.text).join("")
+  with_tool(() => {
+    write_file("blank", input)
+    expect run_command("build {each("blank", "-")} -o map", input: input)
+      == refused(1, "the input has no features")
+    expect read_file_bytes("map") is none
+  })
+}
+
 test "a refused build leaves the files as they were" with scenarios {
   with_map(1000, () => {
     before = read_file_bytes("map")
