@@ -3,7 +3,6 @@
 ## Open questions for the owner
 - **Should a river, a lake, a forest or a sea keep the parts that are too thin to fill?** Today they're simplified away unlisted, so zoomed out, a river that's an area can have long gaps. They could stay as lines, as a road's do, but every speck of an island would then take room.
 - **Should a sketch show a hazard that's inside a shelter's area?** Today the shelter covers it, and only the legend has it. If the hazard were on top, it would hide a hut in a flood zone.
-- **Should an empty input be refused?** Today it makes an empty map, so if the program that feeds `build -` fails without any output, a good map is replaced.
 
 ## Rules that must always hold
 1. A road that crosses between two tiles meets their common edge at the same point in both.
@@ -13,7 +12,7 @@
 5. Identical tiles, such as those of the open sea, are stored once.
 6. A tile shows what was put in: the same places, to within the simplification, and the same properties.
 7. A failed build leaves the old map as it was, and a damaged map is refused, never misread.
-8. A build never replaces a file that holds something other than a map.
+8. A build never replaces a file that holds something other than a map, and never saves a map made from no features.
 
 ## Other rules
 - A point on a tile's edge, or a line along it, is in the tile to the east or south. A line that only touches an edge stays in its own tile, and one through a corner goes straight to the opposite tile.

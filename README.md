@@ -60,7 +60,7 @@ $ tmp/main sketch tmp/island.map 1/1/0 --width 48
 
 A build replaces an existing file only if it's empty or begins with `TOURMAP1`, as a map does, so a map that's damaged further in can be rebuilt. A link counts as the file that it leads to.
 
-The exit code is 0 on success, 1 for bad features, a damaged map or a tile that isn't there, 2 for a bad command line, an `--out` that isn't a map or an input that can't be read, and 3 if the map can't be written or `--out` can't be read to tell what it is. **It's 4 if the map was written, but some tile is over the limit** with only shelters and hazards left. Those tiles are named on standard error, and marked by `list`.
+The exit code is 0 on success, 1 for bad features or none, a damaged map or a tile that isn't there, 2 for a bad command line, an `--out` that isn't a map or an input that can't be read, and 3 if the map can't be written or `--out` can't be read to tell what it is. **It's 4 if the map was written, but some tile is over the limit** with only shelters and hazards left. Those tiles are named on standard error, and marked by `list`.
 
 ## The input
 
@@ -75,6 +75,8 @@ One JSON object on each line, as in examples/island.jsonl:
 | `properties` | Optional: an object of strings, numbers and booleans. `omitted` shows the one called `name` |
 
 Coordinates are whole numbers within a billion of zero. x grows to the east, and y to the south.
+
+An input with no features is refused, even if it has blank lines or a byte-order mark. So a command that feeds `build -` and prints nothing leaves the old map as it was.
 
 Give a sea as one feature, with as many rings as it needs. They may lie side by side. A tile holds its features' ids, so separate seas share no tiles, and a sea that's split into many features takes far more room.
 
@@ -100,7 +102,7 @@ Proved of every build that finishes, at every zoom. The first three are in src/p
 - **Less important features go first.** Apart from shelters and hazards, nothing stays in a tile while something more important goes. Nothing goes from a tile that fits, and a thinned tile wouldn't fit with the most important of its dropped features put back.
 - **An oversized tile is reported.** It has only shelters and hazards left. Once the map is saved, a warning gives that tile's place and size, no other tile gets one, and the build's code is 4 if there's a warning and 0 if there isn't.
 - **Identical tiles are stored once.** No tile has two entries in the index, and each entry leads to its own tile's bytes in the file. Identical here means byte for byte.
-- The program changes no file, except by saving the map that it has just built from all that it read, with a feature for each line that isn't blank.
+- The program changes no file, except by saving the map that it has just built from all that it read, with a feature for each line that isn't blank. No map is made from no features.
 - **Only a map is replaced.** Between building the map and saving it, the build looked at `--out`, and found no regular file, an empty one or one that begins with `TOURMAP1`. What another program writes there during the save itself can still be lost.
 
 These proofs stop at the encoders. They show that the file holds what the encoders made of the right tiles, index and omitted ids, but not that those bytes read back. Nor do they show that a build finishes. Reading a map is only tested, apart from the index's check of its tiles' bounds, and the lookups of a tile's entry and of its omitted ids.

@@ -116,6 +116,7 @@ fn holds_other_data(out: Path) -> Bool {
   found.kind is :file and found.size != 0 and not archive.has_magic(out)
 }
 
+data NoFeatures {}
 data OutIsInput {}
 data OutIsNotAMap {}
 data Unwritable { cause: io.Error }
@@ -137,7 +138,9 @@ fn read_features(source: Path?, out: Path) -> List<Feature> {
   would_lose_input = is_input(out, source, contents) catch cause { fail Unwritable { cause } }
   if would_lose_input { fail OutIsInput {} }
   check_replaceable(out)
-  input.parse(contents)
+  parsed = input.parse(contents)
+  if parsed.is_empty() { fail NoFeatures {} }
+  parsed
 }
 
 fn run_build(source: cli.FileOrDash, options: BuildOptions) -> u8 {
@@ -225,6 +228,7 @@ fn main() -> u8 {
       OutIsInput(_) => cli.report(cli.invalid("tourtiles", "--out is the input"))
       OutIsNotAMap(_) => cli.report(cli.invalid("tourtiles", "--out exists and isn't a map"))
       input.BadLine(bad) => complain(:bad_data, "line {bad.number}: {bad.reason}")
+      NoFeatures(_) => complain(:bad_data, "the input has no features")
       archive.NotAMap(_) => complain(:bad_data, "this isn't a map file")
       wire.Damaged(_) => complain(:bad_data, "the map file is damaged")
       NoSuchTile(missing) => complain(:bad_data, "the map has no tile {missing.wanted}")

@@ -156,12 +156,10 @@ test "a name can't control the terminal" with scenarios {
   })
 }
 
-test "reads standard input, which may be empty" with scenarios {
+test "reads standard input" with scenarios {
   with_map(1000, () => {
     _ = run_command("build - -o piped --max-zoom 1 --tile-size 16 --limit 1000", input: bay)
     expect read_file_bytes("piped") == read_file_bytes("map")
-    expect run_command("build - -o map")
-      == printed("wrote 38 bytes: 0 tiles at zooms 0 to 4, stored as 0 distinct")
   })
 }
 

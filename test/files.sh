@@ -49,8 +49,9 @@ for out in link link /dev/null; do
 done
 exits_with 0 'test -L link && "$PROGRAM" list target'
 
-# An empty file has nothing to lose.
-exits_with 0 'touch empty; "$PROGRAM" build - -o empty < /dev/null'
+# An empty file has nothing to lose, but only features make a map.
+exits_with 1 'touch empty; "$PROGRAM" build - -o empty < /dev/null'
+exits_with 0 'test ! -s empty && "$PROGRAM" build other -o empty'
 
 # Descriptor 4 is a pipe whose reader has gone.
 mkfifo pipe
