@@ -127,6 +127,38 @@ test "sketches a tile" with scenarios {
   })
 }
 
+test "a sketch shows where a shelter and a hazard share a character" with scenarios {
+  with_tool(() => {
+    expect run_command(build_park).exit_code == 0
+    expect run_command("sketch map 0/0/0 --width 16") == printed("""
+      +----------------+
+      |                |
+      |  SSSSSS        |
+      |  SSSSSS  !!!!! |
+      |  SSSSSS  !!$!! |
+      |##SS$SSS##!!!!!#|
+      |  SSSSSS  !!!!! |
+      |  SSSSSS        |
+      |                |
+      +----------------+
+      # road  ! hazard  S shelter  $ shelter and hazard
+      """)
+    expect run_command("sketch map 0/1/0 --width 16") == printed("""
+      +----------------+
+      |                |
+      |                |
+      |    S!          |
+      |                |
+      |################|
+      |                |
+      |                |
+      |                |
+      +----------------+
+      # road  ! hazard  S shelter
+      """)
+  })
+}
+
 test "lists what was left out, of every tile or of one" with scenarios {
   with_map(90, () => {
     expect run_command("omitted map") == printed("""
