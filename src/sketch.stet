@@ -19,6 +19,25 @@ table symbol(kind: Kind) -> Char {
 }
 
 type Canvas { size: TileSize, width: Width, rows: List<List<Kind?>> }
+  // Once a character shows a shelter or a hazard, nothing that's drawn later hides it.
+  claim every method { hides_nothing(old @rows, @rows) }
+
+spec fn stands_for(character: Char, kind: Kind) -> Bool {
+  (kind is :shelter and character is 'S' | '$') or (kind is :hazard and character is '!' | '$')
+}
+
+spec fn shows_warning(rows: [List<Kind?>], column: Int, row: Int, kind: Kind) -> Bool {
+  0 <= row < rows.size
+    and 0 <= column < rows[row].size
+    and rows[row][column] is some(shown)
+    and stands_for(symbol(shown), kind)
+}
+
+spec fn hides_nothing(earlier: [List<Kind?>], later: [List<Kind?>]) -> Bool {
+  every column: Int, row: Int, kind: Kind {
+    if shows_warning(earlier, column, row, kind) { shows_warning(later, column, row, kind) }
+  }
+}
 
 // A character is about twice as tall as it is wide, so a square has half as many rows as columns.
 fn Canvas.new(size: TileSize, width: Width) -> Canvas {
@@ -36,6 +55,8 @@ fn Canvas.locate(self, coordinate: Int, count: Int) -> Int {
 
 // Later kinds cover earlier ones, so only a shelter can hide a hazard.
 fn Canvas.mark(edit self, column: Int, row: Int, kind: Kind) {
+  claim if kind is :shelter | :hazard { shows_warning(@rows, column, row, kind) }
+
   if @rows[row][column] is some(present) and Int(present) > Int(kind) { return }
   @rows[row][column] = kind
 }

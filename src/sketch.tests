@@ -43,3 +43,40 @@ test "a shelter shows on top of a hazard" {
   flood = feature(:hazard, Shape { rings: [everywhere] })
   expect draw(each([hut, flood], [flood, hut]), 40, 2)[1] == "|S!|"
 }
+
+data Figure { kind: Kind, pairs: NearPairs, is_area: Bool }
+type Scene = List<Figure> where it.size <= 6
+
+fn Figure.as_feature(self) -> Feature {
+  path = @pairs.map(((x, y)) => Point { x: x + 20, y: y + 20 })
+  feature(@kind, if @is_area { Shape { rings: [path] } } else { Shape { strokes: [path] } })
+}
+
+// What a character should show, given what each feature would put there if it were alone.
+fn combined(alone: [u8]) -> u8 {
+  if alone.has('S') and alone.has('!') { return '$' }
+  "S!*#.=o^~".bytes.first_where(mark => alone.has(mark)) else ' '
+}
+
+test "nothing hides a shelter or a hazard, and other things cover each other in order" (
+  crowd: Scene,
+  hut: Figure,
+  flood: Figure,
+) {
+  figures = [Figure { ..hut, kind: :shelter }, Figure { ..flood, kind: :hazard }] + crowd
+  contents = figures.map(figure => figure.as_feature())
+  width: Width = each(1, 4, 13)
+  alone = contents.map(one => draw([one], 40, width))
+  lines = draw(each(contents, contents.reversed()), 40, width)
+  for row in 1..=width.ceil_div(2) {
+    for column in 1..=width {
+      expect lines[row][column] == combined(alone.map(picture => picture[row][column]))
+    }
+  }
+
+  last = lines.size - 1
+  var legend = contents.sorted_by(one => Int(one.kind)).map(one => draw([one], 40, width)[last])
+  legend.dedup()
+  if lines[..last].any(line => line.contains("$")) { legend.push("$ shelter and hazard") }
+  expect lines[last] == legend.join("  ")
+}
