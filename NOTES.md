@@ -2,7 +2,6 @@
 
 ## Open questions for the owner
 - **Should a river, a lake, a forest or a sea keep the parts that are too thin to fill?** Today they're simplified away unlisted, so zoomed out, a river that's an area can have long gaps. They could stay as lines, as a road's do, but every speck of an island would then take room.
-- **Should a sketch show a hazard that's inside a shelter's area?** Today the shelter covers it, and only the legend has it. If the hazard were on top, it would hide a hut in a flood zone.
 
 ## Rules that must always hold
 1. A road that crosses between two tiles meets their common edge at the same point in both.
@@ -13,6 +12,7 @@
 6. A tile shows what was put in: the same places, to within the simplification, and the same properties.
 7. A failed build leaves the old map as it was, and a damaged map is refused, never misread.
 8. A build never replaces a file that holds something other than a map, and never saves a map made from no features.
+9. In a sketch, nothing hides a shelter or a hazard.
 
 ## Other rules
 - A point on a tile's edge, or a line along it, is in the tile to the east or south. A line that only touches an edge stays in its own tile, and one through a corner goes straight to the opposite tile.
@@ -31,4 +31,4 @@
 - A build refuses to write over its input, even if that comes through a pipe. An exact copy of the input is refused too.
 - A build complains first that --out is the input, then that it isn't a map or can't be read, and only then of the features, even if their file is missing. It looks at --out again just before it saves.
 - A command checks only the parts of a map that it reads, so one damaged tile doesn't spoil the others.
-- In a sketch, a shelter covers all else in its character, and a hazard all but a shelter.
+- A sketch's legend names each kind that's in the tile, even one that's covered. It ends with `$ shelter and hazard` just when the picture has a `$`.

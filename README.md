@@ -56,6 +56,8 @@ $ tmp/main sketch tmp/island.map 1/1/0 --width 48
 ~ sea  o lake  . trail  # road  ! hazard  S shelter
 ```
 
+In a sketch, a shelter or a hazard covers all else in its character, and a character that has both shows `$`.
+
 `list MAP` prints every tile with its size, and `omitted MAP TILE` covers just one tile. In both, `4/0..15/2` means columns 0 to 15 of a row. `build -` reads standard input.
 
 A build replaces an existing file only if it's empty or begins with `TOURMAP1`, as a map does, so a map that's damaged further in can be rebuilt. A link counts as the file that it leads to.
@@ -106,6 +108,8 @@ Proved of every build that finishes, at every zoom. The first three are in src/p
 - **Only a map is replaced.** Between building the map and saving it, the build looked at `--out`, and found no regular file, an empty one or one that begins with `TOURMAP1`. What another program writes there during the save itself can still be lost.
 
 These proofs stop at the encoders. They show that the file holds what the encoders made of the right tiles, index and omitted ids, but not that those bytes read back. Nor do they show that a build finishes. Reading a map is only tested, apart from the index's check of its tiles' bounds, and the lookups of a tile's entry and of its omitted ids.
+
+Proved of a sketch: **nothing hides a shelter or a hazard.** Once one is marked in a character, that character is its own symbol or `$`, whatever else is drawn. Which characters a shape marks, the printing of them and the legend are only tested.
 
 Only tested, mostly on generated shapes and maps:
 - A line or an outline takes its bends in order, and once cut, stays within a unit of its course between them.

@@ -18,7 +18,28 @@ table symbol(kind: Kind) -> Char {
   :shelter => 'S'
 }
 
-type Canvas { size: TileSize, width: Width, rows: List<List<Kind?>> }
+// What one character of the picture shows.
+type Mark = blank | one(Kind) | shelter_and_hazard
+
+fn Mark.character(self) -> Char {
+  match self {
+    :blank => ' '
+    :one(kind) => symbol(kind)
+    :shelter_and_hazard => '$'
+  }
+}
+
+// Later kinds cover earlier ones, except that a shelter and a hazard share the character.
+fn Mark.adding(self, kind: Kind) -> Mark {
+  match (self, kind) {
+    (:shelter_and_hazard, _) | (:one(:shelter), :hazard) | (:one(:hazard), :shelter) =>
+      :shelter_and_hazard
+    (:one(present), _) if Int(present) > Int(kind) => self
+    else => :one(kind)
+  }
+}
+
+type Canvas { size: TileSize, width: Width, rows: List<List<Mark>> }
   // Once a character shows a shelter or a hazard, nothing that's drawn later hides it.
   claim every method { hides_nothing(old @rows, @rows) }
 
@@ -26,14 +47,13 @@ spec fn stands_for(character: Char, kind: Kind) -> Bool {
   (kind is :shelter and character is 'S' | '$') or (kind is :hazard and character is '!' | '$')
 }
 
-spec fn shows_warning(rows: [List<Kind?>], column: Int, row: Int, kind: Kind) -> Bool {
+spec fn shows_warning(rows: [List<Mark>], column: Int, row: Int, kind: Kind) -> Bool {
   0 <= row < rows.size
     and 0 <= column < rows[row].size
-    and rows[row][column] is some(shown)
-    and stands_for(symbol(shown), kind)
+    and stands_for(rows[row][column].character(), kind)
 }
 
-spec fn hides_nothing(earlier: [List<Kind?>], later: [List<Kind?>]) -> Bool {
+spec fn hides_nothing(earlier: [List<Mark>], later: [List<Mark>]) -> Bool {
   every column: Int, row: Int, kind: Kind {
     if shows_warning(earlier, column, row, kind) { shows_warning(later, column, row, kind) }
   }
@@ -41,7 +61,7 @@ spec fn hides_nothing(earlier: [List<Kind?>], later: [List<Kind?>]) -> Bool {
 
 // A character is about twice as tall as it is wide, so a square has half as many rows as columns.
 fn Canvas.new(size: TileSize, width: Width) -> Canvas {
-  blank: List<Kind?> = List.filled(width, none)
+  blank: List<Mark> = List.filled(width, :blank)
   Canvas { size, width, rows: List.filled(width.ceil_div(2), blank) }
 }
 
@@ -53,12 +73,10 @@ fn Canvas.locate(self, coordinate: Int, count: Int) -> Int {
   min(coordinate * count * fractions / @size, count * fractions - 1)
 }
 
-// Later kinds cover earlier ones, so only a shelter can hide a hazard.
 fn Canvas.mark(edit self, column: Int, row: Int, kind: Kind) {
   claim if kind is :shelter | :hazard { shows_warning(@rows, column, row, kind) }
 
-  if @rows[row][column] is some(present) and Int(present) > Int(kind) { return }
-  @rows[row][column] = kind
+  @rows[row][column] = @rows[row][column].adding(kind)
 }
 
 fn Canvas.draw_segment(edit self, from: Point, to: Point, kind: Kind) {
@@ -112,7 +130,7 @@ fn Canvas.framed(self) -> List<Text> {
   var lines: List<Text> = [border]
   for row in @rows {
     var line = ""
-    for shown in row { line.push_char(shown.map(symbol) else ' ') }
+    for mark in row { line.push_char(mark.character()) }
     lines.push("|{line}|")
   }
 
@@ -128,6 +146,7 @@ pub fn draw(contents: [Feature], size: TileSize, width: Width) -> List<Text> {
   }
 
   kinds = Kind.all.filter(kind => contents.any(feature => feature.kind == kind))
-  legend = kinds.map(kind => "{symbol(kind)} {kind.name}").join("  ")
+  var legend = kinds.map(kind => "{symbol(kind)} {kind.name}").join("  ")
+  if canvas.rows.any(row => row.has(:shelter_and_hazard)) { legend.add("  $ shelter and hazard") }
   canvas.framed() + [if kinds.is_empty() { "nothing is in this tile" } else { legend }]
 }

@@ -38,10 +38,10 @@ test "any shelter or hazard shows on top of other things" (pairs: NearPairs, is_
   expect lines[..lines.size - 1].any(line => line.contains(mark))
 }
 
-test "a shelter shows on top of a hazard" {
+test "a hut in a flood zone shows as both" {
   hut = feature(:shelter, Shape { strokes: [points([(1, 1)])] })
   flood = feature(:hazard, Shape { rings: [everywhere] })
-  expect draw(each([hut, flood], [flood, hut]), 40, 2)[1] == "|S!|"
+  expect draw(each([hut, flood], [flood, hut]), 40, 2)[1] == "|$!|"
 }
 
 data Figure { kind: Kind, pairs: NearPairs, is_area: Bool }
