@@ -159,6 +159,29 @@ test "a sketch shows where a shelter and a hazard share a character" with scenar
   })
 }
 
+// A river and a lake, each of two pools that are joined by a narrow channel.
+const water: [u8] = embed "../test/water.jsonl"
+
+test "zoomed out, a river keeps its narrow channel, and a lake doesn't" with scenarios {
+  with_tool(() => {
+    built = run_command("build - -o map --max-zoom 2 --tile-size 16", input: water)
+    expect run_command("sketch map 0/1/0 --width 16") == printed("""
+      +----------------+
+      |                |
+      |                |
+      |================|
+      |                |
+      |                |
+      |                |
+      |                |
+      |                |
+      +----------------+
+      = river
+      """)
+    expect built == printed("wrote 1187 bytes: 51 tiles at zooms 0 to 2, stored as 32 distinct")
+  })
+}
+
 test "lists what was left out, of every tile or of one" with scenarios {
   with_map(90, () => {
     expect run_command("omitted map") == printed("""
