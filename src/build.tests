@@ -117,7 +117,8 @@ fn check_drawn(tiles: Map<(Int, Cell), Found>, source: Feature) {
     expect viewer.is_visible(drawn)
 
     // Only other kinds of area may lose a part that's too thin to fill.
-    if source.kind is :shelter | :hazard | :road | :trail or source.shape.rings.is_empty() {
+    if source.kind is :shelter | :hazard | :road | :trail | :river
+        or source.shape.rings.is_empty() {
       expect viewer.missing(wanted, drawn, margin) == []
     }
   }

@@ -213,9 +213,10 @@ pub fn cut(
     }
   }
 
-  // The whole outline of a road or a trail shows, and a shelter's or a hazard's has no shortcuts.
+  // The whole outline of a road, a trail or a river shows, and a shelter's or a hazard's has no
+  // shortcuts.
   claim every ring in feature.shape.rings {
-    if is_warning or feature.kind is :road | :trail {
+    if is_warning or feature.kind is :road | :trail | :river {
       any route: List<Stretch> {
         follows(route, geometry.outline(ring), halvings, allowed, size)
           and every stretch in route { is_traced(stretch, result) }

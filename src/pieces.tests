@@ -77,6 +77,12 @@ test "a road that's an area isn't cut off where it's too narrow to fill" {
     == Shape { strokes: [points([(0, 3), (10, 3)]), points([(10, 3), (0, 3)])] }
 }
 
+test "a river's area is cut just as a road's is" (pairs: NearPairs) {
+  (ring, halvings, tolerance) = (near_points(pairs), each(0, 2), each(0, 3))
+  expect cut(area(:river, ring), halvings, tolerance, 4)
+    == cut(area(:road, ring), halvings, tolerance, 4)
+}
+
 test "a moat whose two banks round to the same ring becomes a line" {
   outer = points([(2, 2), (15, 2), (15, 15), (2, 15)])
   inner = points([(3, 3), (14, 3), (14, 14), (3, 14)])
@@ -85,11 +91,11 @@ test "a moat whose two banks round to the same ring becomes a line" {
     == Shape { strokes: [bank, bank] }
 }
 
-test "all of a hazard's or a road's outline shows, however its sides overlap" (
+test "all of a hazard's, a road's or a river's outline shows, however its sides overlap" (
   rings: samples.CoarseRings,
 ) {
   shape = Shape { rings: samples.coarse_rings(rings) }
-  drawn = drawn_by(each(:hazard, :road), shape, 0, each(6, 7, 12, 100))
+  drawn = drawn_by(each(:hazard, :road, :river), shape, 0, each(6, 7, 12, 100))
   expect viewer.missing(shape, drawn, 1.0) == []
   expect viewer.stray(shape, drawn, 1.0) == []
   expect viewer.wrongly_filled(shape, drawn, 19, 1.0) == []

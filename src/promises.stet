@@ -66,8 +66,8 @@ spec fn traces_or_lists(map: Packed, source: Feature, zoom: Zoom, stretch: Stret
   }
 }
 
-// A road or a trail that's an area keeps its whole outline, however narrow it gets.
-pub proof fn a_wide_road_has_no_gap(
+// A road, a trail or a river that's an area keeps its whole outline, however narrow it gets.
+pub proof fn a_wide_road_or_river_has_no_gap(
   map: Packed,
   sources: [Feature],
   settings: Settings,
@@ -75,7 +75,7 @@ pub proof fn a_wide_road_has_no_gap(
   line: Stroke,
   zoom: Zoom,
 ) {
-  require sources.has(source), source.kind is :road | :trail, zoom <= settings.max_zoom
+  require sources.has(source), source.kind is :road | :trail | :river, zoom <= settings.max_zoom
   require any ring in source.shape.rings { line == ring + [ring[0]] }
   require is_map_of(map, sources, settings)
 
