@@ -1,7 +1,7 @@
 # Notes
 
 ## Open questions for the owner
-- **Should a river, a lake, a forest or a sea keep the parts that are too thin to fill?** Today they're simplified away unlisted, so zoomed out, a river that's an area can have long gaps. They could stay as lines, as a road's do, but every speck of an island would then take room.
+None.
 
 ## Rules that must always hold
 1. A road that crosses between two tiles meets their common edge at the same point in both.
@@ -13,6 +13,7 @@
 7. A failed build leaves the old map as it was, and a damaged map is refused, never misread.
 8. A build never replaces a file that holds something other than a map, and never saves a map made from no features.
 9. In a sketch, nothing hides a shelter or a hazard.
+10. A river has no gap at any zoom, except in a tile that lists it as left out.
 
 ## Other rules
 - A point on a tile's edge, or a line along it, is in the tile to the east or south. A line that only touches an edge stays in its own tile, and one through a corner goes straight to the opposite tile.
@@ -23,7 +24,7 @@
 - A map with an oversized tile is written, with that tile whole, and is reported with exit code 4.
 - Tiles keep their features' ids, so separate seas share no tiles.
 - Every feature is at every zoom, unless it's dropped for size. An area with nothing left to fill, as when its hole rounds to its outline, becomes a line or a dot.
-- Where only a part of a road, a trail, a shelter or a hazard is too thin to fill, it stays, as a line. The rest of that stretch of outline is stored with it, which can double the feature's bytes in that tile. A thin part of any other area is simplified away, and isn't listed as left out.
+- Where only a part of a road, a trail, a river, a shelter or a hazard is too thin to fill, it stays, as a line. The rest of that stretch of outline is stored with it, which can double the feature's bytes in that tile. A thin part of any other area is simplified away, and isn't listed as left out.
 - A tile that loses all of its features is still in the map, and is empty. One that nothing reaches isn't, and asking for it is an error.
 - The size limit counts a tile's own bytes, and not the index or the list of what was left out.
 - The first bad line of the input stops the build. Unknown fields and repeated ids are bad, and blank lines are skipped.

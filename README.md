@@ -98,7 +98,7 @@ FORMAT.md describes the file, for anyone who writes a viewer. A build works in m
 ## What's proved, and what's tested
 
 Proved of every build that finishes, at every zoom. The first three are in src/promises.stet.
-- **No road has a gap.** A line's stretches form one unbroken route from its start to its end, each within its own tile. Every stretch is in the map, unless its tile lists the line as left out. The route goes through each bend of the simplified line, and that line is within the tolerance of every point that was put in, once those are rounded to the zoom's grid. A road or a trail that's an area has such a route around each ring, as lines or as what's judged to be the edge of its fill.
+- **No road or river has a gap.** A line's stretches form one unbroken route from its start to its end, each within its own tile. Every stretch is in the map, unless its tile lists the line as left out. The route goes through each bend of the simplified line, and that line is within the tolerance of every point that was put in, once those are rounded to the zoom's grid. A road, a trail or a river that's an area has such a route around each ring, as lines or as what's judged to be the edge of its fill. A lake, a forest or a sea may lose the parts that are too thin to fill.
 - **No shelter or hazard is lost.** Whatever the limit and the tolerance, its point, its line or each ring's outline has such a route, with no tolerance, and all of it is in the map with the feature's properties. A stretch of an outline is there as a line, or else was judged to be the edge of the tile's fill. That judgment is only tested.
 - **Nothing vanishes.** Every feature is in some tile, or is listed as left out of one. Each tile holds or lists all that was cut into it, and nothing else.
 - **Less important features go first.** Apart from shelters and hazards, nothing stays in a tile while something more important goes. Nothing goes from a tile that fits, and a thinned tile wouldn't fit with the most important of its dropped features put back.

@@ -8,7 +8,7 @@ pub table Kind | is_essential: Bool | keeps_thin_parts: Bool {
   sea          | false              | false
   forest       | false              | false
   lake         | false              | false
-  river        | false              | false
+  river        | false              | true
   trail        | false              | true
   road         | false              | true
   sight        | false              | false
