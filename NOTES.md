@@ -5,15 +5,17 @@ None.
 
 ## Rules that must always hold
 1. A road that crosses between two tiles meets their common edge at the same point in both.
-2. A shelter or a hazard warning is never dropped, at any zoom, however crowded its tile.
+2. A shelter or a hazard warning is never dropped, however crowded its tile. Whatever the rules file says, it's at every zoom, with all its properties.
 3. Nothing is dropped from a tile while something less important stays, apart from shelters and hazards, and nothing is dropped from a tile that fits.
 4. Every tile is within the size limit or is reported, and all that was left out of it can be listed.
 5. Identical tiles, such as those of the open sea, are stored once.
-6. A tile shows what was put in: the same places, to within the simplification, and the same properties.
+6. A tile shows what was put in: the same places, to within the simplification, and the same properties in the same order, apart from those that are held back.
 7. A failed build leaves the old map as it was, and a damaged map is refused, never misread.
 8. A build never replaces a file that holds something other than a map, and never saves a map made from no features.
 9. In a sketch, nothing hides a shelter or a hazard.
-10. A river has no gap at any zoom, except in a tile that lists it as left out.
+10. From its first zoom on, a river has no gap, except in a tile that lists it as left out.
+11. Whatever the rules file says, each tile of the deepest zoom, and what's listed as left out of it, is just as it would be with no rules.
+12. Before its first zoom, a feature is in no tile, and isn't listed as left out. From that zoom on, every tile that it reaches shows it or lists it as left out.
 
 ## Other rules
 - A point on a tile's edge, or a line along it, is in the tile to the east or south. A line that only touches an edge stays in its own tile, and one through a corner goes straight to the opposite tile.
@@ -23,13 +25,15 @@ None.
 - A road that's dropped from one tile stays in its neighbours, and ends at the crowded tile's edge.
 - A map with an oversized tile is written, with that tile whole, and is reported with exit code 4.
 - Tiles keep their features' ids, so separate seas share no tiles.
-- Every feature is at every zoom, unless it's dropped for size. An area with nothing left to fill, as when its hole rounds to its outline, becomes a line or a dot.
+- An area with nothing left to fill, as when its hole rounds to its outline, becomes a line or a dot.
 - Where only a part of a road, a trail, a river, a shelter or a hazard is too thin to fill, it stays, as a line. The rest of that stretch of outline is stored with it, which can double the feature's bytes in that tile. A thin part of any other area is simplified away, and isn't listed as left out.
 - A tile that loses all of its features is still in the map, and is empty. One that nothing reaches isn't, and asking for it is an error.
 - The size limit counts a tile's own bytes, and not the index or the list of what was left out.
 - The first bad line of the input stops the build. Unknown fields and repeated ids are bad, and blank lines are skipped.
+- A rule is bad if a field is null or is given twice. Its whole numbers are written as the input's are: 64-bit, with no point or exponent. An empty `where` is no condition, and `"*"` is a wildcard only as a whole name in `properties`.
+- A rule about properties counts a feature even if that feature is held back for longer than they are.
 - A build prints its warnings before its summary. If either can't be printed, the exit code still says what became of the map.
 - A build refuses to write over its input, even if that comes through a pipe. An exact copy of the input is refused too.
-- A build complains first that --out is the input, then that it isn't a map or can't be read, and only then of the features, even if their file is missing. It looks at --out again just before it saves.
+- A build complains first that --out is the input, then that it isn't a map or can't be read, then of the rules, and only then of the features, even if their file is missing. It looks at --out again just before it saves.
 - A command checks only the parts of a map that it reads, so one damaged tile doesn't spoil the others.
 - A sketch's legend names each kind that's in the tile, even one that's covered. It ends with `$ shelter and hazard` just when the picture has a `$`.
