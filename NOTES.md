@@ -30,7 +30,7 @@ None.
 - A tile that loses all of its features is still in the map, and is empty. One that nothing reaches isn't, and asking for it is an error.
 - The size limit counts a tile's own bytes, and not the index or the list of what was left out.
 - The first bad line of the input stops the build. Unknown fields and repeated ids are bad, and blank lines are skipped.
-- A rule is bad if a field is null or is given twice. Its whole numbers are written as the input's are: 64-bit, with no point or exponent. An empty `where` is no condition, and `"*"` is a wildcard only as a whole name in `properties`.
+- A rule is bad if a field is null or is given twice. Its whole numbers are read as the input's are: they fit in 64 bits, and `3.0` is one but `3e0` isn't. An empty `where` is no condition, and `"*"` is a wildcard only as a whole name in `properties`.
 - A rule about properties counts a feature even if that feature is held back for longer than they are.
 - A build prints its warnings before its summary. If either can't be printed, the exit code still says what became of the map.
 - A build refuses to write over its input, even if that comes through a pipe. An exact copy of the input is refused too.

@@ -36,7 +36,7 @@ fn Record.shape(self) -> Shape? {
   }
 }
 
-fn value_of(tree: json.Tree) -> Value? {
+pub fn value_of(tree: json.Tree) -> Value? {
   match tree {
     :text(text) => :text(text)
     :number(number) => :number(number.source)
@@ -72,7 +72,7 @@ spec fn is_line_or_area(shape: Shape) -> Bool {
   shape.strokes.size == if shape.rings.is_empty() { 1 } else { 0 }
 }
 
-fn lines_of(source: [u8]) -> List<[u8]> {
+pub fn lines_of(source: [u8]) -> List<[u8]> {
   (source.strip_prefix(byte_order_mark) else source).lines()
 }
 

@@ -1,0 +1,71 @@
+// Rules say from which zoom features and properties show. A file has one on each line, in JSON.
+import format
+import json { Json }
+import ./features { Kind, Property }
+import ./index { Zoom }
+import ./input
+
+pub data Rule {
+  line: Int,
+  from: Zoom,
+  kind: Kind? = none,
+  below: Int? = none,
+  required: List<Property> = [],
+  properties: List<Text> = [],  // With none, the rule is about the feature itself.
+}
+
+pub data BadRule { line: Int, reason: Text }
+
+type Names = List<Text> where it.size >= 1, "needs at least 1 name"
+
+data Record {
+  from: Zoom,
+  kind: Kind?,
+  below: Int?,
+  required: Map<Text, json.Tree> = Map(),
+  properties: Names?,
+  unknown: format.Flat<Map<Text, json.Tree>>,
+}
+
+// If a null passed for a missing field, the rule would hold back more than was meant.
+Record is Json {
+  null_is_none = false
+  required as "where"
+}
+
+fn parse_line(text: [u8], line: Int) -> Rule {
+  record = json.decode_strict<Record>(text, ignores_unknown_names: true) catch e {
+    fail BadRule { line, reason: "{e}" }
+  }
+
+  // The decoder's own complaint wouldn't name the field.
+  if record.unknown.value.keys().first() is some(name) {
+    fail BadRule { line, reason: "{json.quote(name)} isn't a known field" }
+  }
+
+  if record.kind is some(kind) and kind.is_essential {
+    fail BadRule { line, reason: "no rule can match a {kind.name}, which is at every zoom" }
+  }
+
+  var required = List<Property>()
+  for key, tree in record.required {
+    value = input.value_of(tree) else fail BadRule {
+      line,
+      reason: "\"where\": {json.quote(key)} must be a string, a number, true or false",
+    }
+
+    required.push(Property { key, value })
+  }
+
+  properties: List<Text> = if record.properties is some(names) { names } else { [] }
+  Rule { line, from: record.from, kind: record.kind, below: record.below, required, properties }
+}
+
+pub fn parse(source: [u8]) -> List<Rule> {
+  var parsed = List<Rule>()
+  for at, text in input.lines_of(source) {
+    if not text.trim().is_empty() { parsed.push(parse_line(text, at + 1)) }
+  }
+
+  parsed
+}
