@@ -1,7 +1,7 @@
 // Rules say from which zoom features and properties show. A file has one on each line, in JSON.
 import format
 import json { Json }
-import ./features { Kind, Property }
+import ./features { Feature, Kind, Property }
 import ./index { Zoom }
 import ./input
 
@@ -12,6 +12,25 @@ pub data Rule {
   below: Int? = none,
   required: List<Property> = [],
   properties: List<Text> = [],  // With none, the rule is about the feature itself.
+}
+
+fn Rule.matches(self, feature: Feature) -> Bool {
+  if feature.kind.is_essential { return false }
+  if @kind is some(kind) and feature.kind != kind { return false }
+  if @below is some(below) and feature.importance >= below { return false }
+  @required.all(property => feature.properties.has(property))
+}
+
+// The position of the rule that decides from which zoom the feature shows.
+pub fn for_feature(rules: [Rule], feature: Feature) -> Size? {
+  rules.find_where(rule => rule.properties.is_empty() and rule.matches(feature))
+}
+
+// The position of the rule that decides from which zoom this property of the feature is stored.
+pub fn for_property(rules: [Rule], feature: Feature, key: Str) -> Size? {
+  rules.find_where(rule => {
+    rule.properties.any(name => name == key or name == "*") and rule.matches(feature)
+  })
 }
 
 pub data BadRule { line: Int, reason: Text }
