@@ -5,6 +5,7 @@ import ./grid { Run }
 import ./index { Block, Entry, Index, Settings, Zoom }
 import ./omissions { Omissions }
 import ./pool { Pool }
+import ./schedule { Source }
 import ./thinning { Thinned }
 import ./tile { Tile }
 import ./wire { Damaged }
@@ -51,6 +52,11 @@ pub fn Writer.add(edit self, zoom: Zoom, run: Run, thinned: Thinned) {
 
   @entries.push(Entry { zoom, run, stored: @tiles.add(thinned.bytes) })
   @added = proof_only(@added + [thinned])
+}
+
+// A feature may have been dropped at a zoom where its name is held back.
+pub fn Writer.restore_names(edit self, sources: [Source]) {
+  for source in sources { @omitted.relabel(source.feature) }
 }
 
 // Whether the block of a body has just these bytes.

@@ -7,18 +7,19 @@ import ./grid { Cell }
 import ./grouping { Group, Placed, go_east, group_tiles, is_grouped, is_part, is_placed, is_rising }
 import ./index { Entry, Settings, Zoom }
 import ./pieces { Piece }
+import ./schedule { Source }
 import ./thinning { Thinned }
 
 // Whether cutting up the sources puts this part in this tile.
 spec fn is_cut(
   part: Feature,
-  sources: [Feature],
+  sources: [Source],
   settings: Settings,
   zoom: Zoom,
   cell: Cell,
 ) -> Bool {
   zoom <= settings.max_zoom and any source in sources {
-    any piece in pieces_at(source, zoom, settings) { is_part(part, source, piece, cell) }
+    any piece in pieces_at(source, zoom, settings) { is_part(part, source, zoom, piece, cell) }
   }
 }
 
@@ -37,14 +38,16 @@ spec fn is_accounted_for(
   }
 }
 
-fn pieces_at(source: Feature, zoom: Zoom, settings: Settings) -> List<Piece> {
+// A feature that's held back has no pieces, so it adds no tile and isn't listed as left out.
+fn pieces_at(source: Source, zoom: Zoom, settings: Settings) -> List<Piece> {
   require zoom <= settings.max_zoom
 
-  pieces.cut(source, settings.max_zoom - zoom, settings.tolerance, settings.tile_size)
+  if zoom < source.first_zoom { return [] }
+  pieces.cut(source.feature, settings.max_zoom - zoom, settings.tolerance, settings.tile_size)
 }
 
 // A proof knows nothing of a call that doesn't return, so this records that a build made them all.
-spec fn were_all_cut(sources: [Feature], zoom: Zoom, settings: Settings) -> Bool {
+spec fn were_all_cut(sources: [Source], zoom: Zoom, settings: Settings) -> Bool {
   zoom <= settings.max_zoom
     and every source in sources { pieces_at(source, zoom, settings) returns _ }
 }
@@ -53,7 +56,7 @@ spec fn is_filed(item: Placed, by_row: Map<Int, List<Placed>>, row: Int) -> Bool
   by_row.get(row) is some(placed) and placed.has(item)
 }
 
-fn pieces_by_row(sources: [Feature], zoom: Zoom, settings: Settings) -> Map<Int, List<Placed>> {
+fn pieces_by_row(sources: [Source], zoom: Zoom, settings: Settings) -> Map<Int, List<Placed>> {
   require zoom <= settings.max_zoom
   claim were_all_cut(sources, zoom, settings)
   claim every item: Placed, row: Int {
@@ -127,7 +130,7 @@ fn add_row(edit writer: Writer, zoom: Zoom, row: Int, take groups: List<Group>) 
   }
 }
 
-fn add_zoom(edit writer: Writer, zoom: Zoom, sources: [Feature]) {
+fn add_zoom(edit writer: Writer, zoom: Zoom, sources: [Source]) {
   require zoom <= writer.settings.max_zoom
   proved require every entry in writer.entries { entry.zoom < zoom }
   claim writer.settings == old writer.settings
@@ -148,7 +151,7 @@ fn add_zoom(edit writer: Writer, zoom: Zoom, sources: [Feature]) {
 
   prove every part: Feature, cell: Cell {
     is_cut(part, sources, writer.settings, zoom, cell)
-      == (by_row.get(cell.row) is some(placed) and is_placed(part, placed, sources, cell))
+      == (by_row.get(cell.row) is some(placed) and is_placed(part, placed, sources, zoom, cell))
   }
 
   rows = by_row.keys().sorted()
@@ -167,12 +170,12 @@ fn add_zoom(edit writer: Writer, zoom: Zoom, sources: [Feature]) {
             and is_cut(part, sources, writer.settings, zoom, cell)))
     }
 
-    add_row(edit writer, zoom, row, group_tiles(row, by_row[row], sources))
+    add_row(edit writer, zoom, row, group_tiles(row, by_row[row], sources, zoom))
   }
 }
 
 // Each piece is in every tile of its run, or is listed as left out of it. Nothing else is.
-spec fn is_map_of(map: Packed, sources: [Feature], settings: Settings) -> Bool {
+spec fn is_map_of(map: Packed, sources: [Source], settings: Settings) -> Bool {
   map.index.settings == settings
     and (every zoom in 0..=settings.max_zoom { were_all_cut(sources, zoom, settings) })
     and every part: Feature, zoom: Zoom, cell: Cell {
@@ -181,7 +184,7 @@ spec fn is_map_of(map: Packed, sources: [Feature], settings: Settings) -> Bool {
     }
 }
 
-pub fn build_map(sources: [Feature], settings: Settings) -> Packed {
+pub fn build_map(sources: [Source], settings: Settings) -> Packed {
   claim is_map_of(result, sources, settings)
 
   var writer = Writer.new(settings)
@@ -195,5 +198,6 @@ pub fn build_map(sources: [Feature], settings: Settings) -> Packed {
     add_zoom(edit writer, zoom, sources)
   }
 
+  writer.restore_names(sources)
   writer.finish()
 }

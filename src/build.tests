@@ -1,10 +1,12 @@
 // These check the rules on whole maps, as they read back from the file.
 import io
 import system { FakeDisk }
-import ./features { Kind, Label, Property }
+import ./features { Kind, Label, Property, Value }
 import ./geometry { Point, Shape }
 import ./grid { Cell }
+import ./rules { Rule }
 import ./samples { Near, near_points }
+import ./schedule { Schedule }
 import ./sketch
 import ./thinning { SizeLimit }
 import ./tile
@@ -50,11 +52,19 @@ fn features_of(scene: Scene) -> List<Feature> {
   })
 }
 
+fn map_bytes(sources: [Feature], settings: Settings, all_rules: [Rule] = []) -> List<u8> {
+  build_map(Schedule.of(sources, all_rules, settings.max_zoom).sources, settings).bytes
+}
+
 data Found { contents: List<Feature>, dropped: List<Label>, stored: Size, is_oversized: Bool }
 
-fn read_back(sources: [Feature], limit: SizeLimit) -> Map<(Int, Cell), Found> {
+fn read_back(
+  sources: [Feature],
+  limit: SizeLimit,
+  all_rules: [Rule] = [],
+) -> Map<(Int, Cell), Found> {
   settings = Settings { max_zoom, tile_size: size, tolerance: 1, limit }
-  io.save("map", build_map(sources, settings).bytes)
+  io.save("map", map_bytes(sources, settings, all_rules))
   map = archive.open("map")
   omitted = map.read_omissions()
   var tiles = Map<(Int, Cell), Found>()
@@ -224,7 +234,7 @@ test "tiles with the same contents share their bytes" (scene: Scene) {
 test "the order of the input doesn't change the file" (scene: Scene) {
   settings = Settings { max_zoom, tile_size: size, tolerance: 1, limit: 40 }
   sources = features_of(scene)
-  expect build_map(sources, settings).bytes == build_map(sources.reversed(), settings).bytes
+  expect map_bytes(sources, settings) == map_bytes(sources.reversed(), settings)
 }
 
 test "a hazard as large as the grid is built and sketched at every zoom" {
@@ -234,7 +244,7 @@ test "a hazard as large as the grid is built and sketched at every zoom" {
   lake = Feature { ..hazard, id: Int.max_value(), kind: :lake }
   tile_size = each(far, far / 3)
   settings = Settings { max_zoom: 30, tile_size, tolerance: each(0, far), limit: no_limit }
-  io.save("map", build_map([hazard, lake], settings).bytes)
+  io.save("map", map_bytes([hazard, lake], settings))
   map = archive.open("map")
   var shown_at = Set<Int>()
   for entry in map.index.entries {
@@ -243,4 +253,107 @@ test "a hazard as large as the grid is built and sketched at every zoom" {
   }
 
   expect shown_at.size == 31
+}
+
+// With so few keys, values and kinds, rules often match, and overlap.
+table Key | text: Str {
+  called  | "name"
+  fee     | "fee"
+  star    | "*"
+}
+
+const values: List<Value> = [:text("4.5"), :number("4.5"), :number("4.50")]
+
+type Tag = (Key, Choice)
+type Choice = Int where 0 <= it <= 2
+type FewTags = List<Tag> where it.size <= 3
+type FewKeys = List<Key> where it.size <= 2
+type From = Int where 0 <= it <= max_zoom + 1
+
+data Wish { from: From, kind: Choice?, below: Importance?, tag: Tag?, keys: FewKeys }
+type Wishes = List<Wish> where it.size <= 5
+type TaggedScene = List<(Drawn, FewTags)> where it.size <= 6
+
+fn property_of(tag: Tag) -> Property { Property { key: tag.0.text, value: values[tag.1] } }
+
+fn tagged_features(scene: TaggedScene) -> List<Feature> {
+  var sources = features_of(scene.map(tagged => tagged.0))
+  for edit source in sources {
+    source.properties = Map.of_pairs(scene[source.id].1).map((key, at) => property_of((key, at)))
+  }
+
+  sources
+}
+
+// A rule's kind is taken from the scene, and may even be one that a rules file can't name.
+fn rules_of(wishes: Wishes, sources: [Feature]) -> List<Rule> {
+  wishes.map(wish => Rule {
+    line: 1,
+    from: wish.from,
+    kind: if wish.kind is some(at) { sources.get(at)?.kind } else { none },
+    below: wish.below,
+    required: if wish.tag is some(tag) { [property_of(tag)] } else { [] },
+    properties: wish.keys.map(key => "{key.text}"),
+  })
+}
+
+// A plain model of the rules. With no key, it's about the feature itself.
+fn is_held_back(feature: Feature, key: Str?, all_rules: [Rule], zoom: Int) -> Bool {
+  if zoom == max_zoom or feature.kind is :shelter | :hazard { return false }
+  for rule in all_rules {
+    is_about_it = match key {
+      some(name) => rule.properties.has(name) or rule.properties.has("*")
+      none => rule.properties == []
+    }
+
+    if not is_about_it { continue }
+    if rule.kind is some(kind) and kind != feature.kind { continue }
+    if rule.below is some(below) and not (feature.importance < below) { continue }
+    if rule.required.any(wanted => not feature.properties.has(wanted)) { continue }
+    return zoom < rule.from
+  }
+
+  false
+}
+
+test "a tile is as with no rules, less what's held back, and then thinned" (
+  scene: TaggedScene,
+  wishes: Wishes,
+) {
+  limit = each(30, 60, no_limit)
+  sources = tagged_features(scene)
+  all_rules = rules_of(wishes, sources)
+  var ruled = read_back(sources, limit, all_rules)
+  for (zoom, cell), whole in read_back(sources, no_limit) {
+    due = whole.contents.filter(part => not is_held_back(part, none, all_rules, zoom)).map(part => {
+      properties = part.properties.filter(one => not is_held_back(part, one.key, all_rules, zoom))
+      Feature { ..part, properties }
+    })
+
+    if due.is_empty() { continue }
+    wanted = thinning.fit(due, limit)
+    found = ruled.swap_remove((zoom, cell))
+    expect found?.contents == wanted.kept
+    expect found?.dropped == wanted.dropped.map(part => sources[part.id].label())
+  }
+
+  expect ruled.keys() == []
+}
+
+test "no rule changes the deepest zoom, a shelter or a hazard" (
+  scene: TaggedScene,
+  wishes: Wishes,
+) {
+  sources = tagged_features(scene)
+  (plain, ruled) = (read_back(sources, 40), read_back(sources, 40, rules_of(wishes, sources)))
+  expect ruled.all((place, _) => plain.has(place))
+  for place, found in plain {
+    if place.0 == max_zoom {
+      expect Found { ..ruled[place], stored: found.stored } == found
+    }
+
+    for part in found.contents {
+      if part.kind is :shelter | :hazard { expect ruled[place].contents.has(part) }
+    }
+  }
 }

@@ -35,11 +35,6 @@ pub spec fn have_distinct_ids(features: [Feature]) -> Bool {
   }
 }
 
-// The fields are listed so that the old shape, which may be a whole coastline, isn't copied.
-pub fn Feature.with_shape(self, take shape: Shape) -> Feature {
-  Feature { id: @id, kind: @kind, importance: @importance, properties: @properties, shape }
-}
-
 // Enough to tell a person which feature is meant. The name is empty if it has none.
 pub data Label { id: Id, kind: Kind, importance: Int, name: Text }
 

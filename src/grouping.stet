@@ -1,19 +1,28 @@
 // Gathers the pieces in one row into groups of tiles, so that each group is thinned just once.
 import ./features { Feature }
 import ./grid { Cell, Run }
+import ./index { Zoom }
 import ./pieces { Piece }
+import ./schedule { Source }
 
-// Whether `part` is the source, with all its properties, as the piece draws it in this tile.
-pub spec fn is_part(part: Feature, source: Feature, piece: Piece, cell: Cell) -> Bool {
-  piece.run.has(cell) and part == Feature { ..source, shape: piece.shape }
+// Whether `part` is the source, with its properties at this zoom, as the piece draws it in this
+// tile.
+pub spec fn is_part(part: Feature, source: Source, zoom: Zoom, piece: Piece, cell: Cell) -> Bool {
+  piece.run.has(cell) and part == source.part(zoom, piece.shape)
 }
 
 // `source` is the position of the piece's feature.
 pub data Placed { source: Size, piece: Piece }
 
-pub spec fn is_placed(part: Feature, placed: [Placed], sources: [Feature], cell: Cell) -> Bool {
+pub spec fn is_placed(
+  part: Feature,
+  placed: [Placed],
+  sources: [Source],
+  zoom: Zoom,
+  cell: Cell,
+) -> Bool {
   any item in placed {
-    item.source < sources.size and is_part(part, sources[item.source], item.piece, cell)
+    item.source < sources.size and is_part(part, sources[item.source], zoom, item.piece, cell)
   }
 }
 
@@ -49,14 +58,20 @@ pub spec fn is_rising(numbers: [Int]) -> Bool {
   }
 }
 
-fn add_to_groups(edit groups: List<Group>, starts: [Int], source: Feature, piece: Piece) {
+fn add_to_groups(
+  edit groups: List<Group>,
+  starts: [Int],
+  source: Source,
+  zoom: Zoom,
+  piece: Piece,
+) {
   proved require groups.size == starts.size - 1 and lie_between(groups, starts, piece.run.row)
   proved require is_rising(starts)
   proved require starts.has(piece.run.first_column) and starts.has(piece.run.last_column + 1)
   claim groups.size == old groups.size and lie_between(groups, starts, piece.run.row)
   claim every part: Feature, cell: Cell {
     is_grouped(part, groups, cell)
-      == (is_grouped(part, old groups, cell) or is_part(part, source, piece, cell))
+      == (is_grouped(part, old groups, cell) or is_part(part, source, zoom, piece, cell))
   }
 
   first = starts.partition_point(column => column < piece.run.first_column)
@@ -71,7 +86,7 @@ fn add_to_groups(edit groups: List<Group>, starts: [Int], source: Feature, piece
     prove if piece.run.has(cell) { first < after <= end and groups[after - 1].run.has(cell) }
   }
 
-  spec added = Feature { ..source, shape: piece.shape }
+  spec added = source.part(zoom, piece.shape)
   for done in first..end {
     invariant groups.size == old groups.size
     invariant every at, group in groups {
@@ -80,16 +95,16 @@ fn add_to_groups(edit groups: List<Group>, starts: [Int], source: Feature, piece
         and group.contents == if first <= at < done { was.contents + [added] } else { was.contents }
     }
 
-    groups[done].contents.push(source.with_shape(piece.shape))
+    groups[done].contents.push(source.make_part(zoom, piece.shape))
   }
 }
 
 // Splits a row wherever a piece starts or ends. Groups that are in a gap have no contents.
-pub fn group_tiles(row: Int, placed: [Placed], sources: [Feature]) -> List<Group> {
+pub fn group_tiles(row: Int, placed: [Placed], sources: [Source], zoom: Zoom) -> List<Group> {
   proved require every item in placed { item.piece.run.row == row and item.source < sources.size }
   claim go_east(result, row)
   claim every part: Feature, cell: Cell {
-    is_grouped(part, result, cell) == is_placed(part, placed, sources, cell)
+    is_grouped(part, result, cell) == is_placed(part, placed, sources, zoom, cell)
   }
 
   var starts =
@@ -114,10 +129,10 @@ pub fn group_tiles(row: Int, placed: [Placed], sources: [Feature]) -> List<Group
   for done, item in placed {
     invariant groups.size == max(starts.size - 1, 0) and lie_between(groups, starts, row)
     invariant every part: Feature, cell: Cell {
-      is_grouped(part, groups, cell) == is_placed(part, placed[..done], sources, cell)
+      is_grouped(part, groups, cell) == is_placed(part, placed[..done], sources, zoom, cell)
     }
 
-    add_to_groups(edit groups, starts, sources[item.source], item.piece)
+    add_to_groups(edit groups, starts, sources[item.source], zoom, item.piece)
   }
 
   groups

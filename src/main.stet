@@ -11,6 +11,7 @@ import ./grid { TileSize }
 import ./index { Entry, Index, Settings, Zoom }
 import ./input
 import ./reports
+import ./schedule { Schedule }
 import ./simplify { Tolerance }
 import ./sketch { Width }
 import ./thinning { SizeLimit }
@@ -147,7 +148,7 @@ fn run_build(source: cli.FileOrDash, options: BuildOptions) -> u8 {
   // The map is built from all that was read, with the options that were given.
   claim before build_map(sources, settings) {
     last input.parse returned parsed
-      and sources == parsed
+      and sources.map(scheduled => scheduled.feature) == parsed
       and (settings.max_zoom, settings.tile_size) == (options.max_zoom, options.tile_size)
       and (settings.tolerance, settings.limit) == (options.tolerance, options.limit)
   }
@@ -169,8 +170,8 @@ fn run_build(source: cli.FileOrDash, options: BuildOptions) -> u8 {
   // A print that fails would end the program with a code of its own.
   claim Console.print never called
 
-  sources = read_features(source.path(), options.out.path())
-  packed = build_map(sources, Settings {
+  plan = Schedule.of(read_features(source.path(), options.out.path()), [], options.max_zoom)
+  packed = build_map(plan.sources, Settings {
     max_zoom: options.max_zoom,
     tile_size: options.tile_size,
     tolerance: options.tolerance,

@@ -22,6 +22,11 @@ pub fn Omissions.add(edit self, entry: Size, feature: Feature) {
   @ids_by_entry.get_or_insert(entry, []).push(feature.id)
 }
 
+// Takes the feature's label afresh, if it's listed.
+pub fn Omissions.relabel(edit self, feature: Feature) {
+  if @labels.has(feature.id) { @labels[feature.id] = feature.label() }
+}
+
 pub fn Omissions.dropped_from(self, entry: Size) -> List<Label> {
   claim result.map(label => label.id) == @ids(entry)
 

@@ -27,21 +27,22 @@ spec fn has_stretch(map: Packed, id: Int, zoom: Zoom, stretch: Stretch) -> Bool 
 // tile that lists it as left out.
 pub proof fn a_line_has_no_gap(
   map: Packed,
-  sources: [Feature],
+  sources: [Source],
   settings: Settings,
-  source: Feature,
+  source: Source,
   line: Stroke,
   zoom: Zoom,
 ) {
-  require sources.has(source), features.have_distinct_ids(sources), zoom <= settings.max_zoom
-  require source.shape == Shape { strokes: [line] }
+  require sources.has(source), schedule.have_distinct_ids(sources)
+  require source.first_zoom <= zoom <= settings.max_zoom
+  require source.feature.shape == Shape { strokes: [line] }
   require is_map_of(map, sources, settings)
 
-  spec tolerance = if source.kind is :shelter | :hazard { 0 } else { settings.tolerance }
+  spec tolerance = if source.feature.kind is :shelter | :hazard { 0 } else { settings.tolerance }
   claim any route: List<Stretch> {
     pieces.follows(route, line, settings.max_zoom - zoom, tolerance, settings.tile_size)
       and every stretch: Stretch {
-        has_stretch(map, source.id, zoom, stretch) == route.has(stretch)
+        has_stretch(map, source.feature.id, zoom, stretch) == route.has(stretch)
       }
   }
 
@@ -49,19 +50,19 @@ pub proof fn a_line_has_no_gap(
   prove every piece in cut {
     every cell: Cell {
       if piece.run.has(cell) {
-        shows_or_lists(map, Feature { ..source, shape: piece.shape }, zoom, cell)
+        shows_or_lists(map, source.part(zoom, piece.shape), zoom, cell)
       }
     }
   }
 
   prove every stretch: Stretch {
-    has_stretch(map, source.id, zoom, stretch) == pieces.is_drawn(stretch, cut)
+    has_stretch(map, source.feature.id, zoom, stretch) == pieces.is_drawn(stretch, cut)
   }
 }
 
-spec fn traces_or_lists(map: Packed, source: Feature, zoom: Zoom, stretch: Stretch) -> Bool {
+spec fn traces_or_lists(map: Packed, source: Source, zoom: Zoom, stretch: Stretch) -> Bool {
   any shape: Shape {
-    shows_or_lists(map, Feature { ..source, shape }, zoom, stretch.cell)
+    shows_or_lists(map, source.part(zoom, shape), zoom, stretch.cell)
       and pieces.traces(shape, stretch.points)
   }
 }
@@ -69,14 +70,15 @@ spec fn traces_or_lists(map: Packed, source: Feature, zoom: Zoom, stretch: Stret
 // A road, a trail or a river that's an area keeps its whole outline, however narrow it gets.
 pub proof fn a_wide_road_or_river_has_no_gap(
   map: Packed,
-  sources: [Feature],
+  sources: [Source],
   settings: Settings,
-  source: Feature,
+  source: Source,
   line: Stroke,
   zoom: Zoom,
 ) {
-  require sources.has(source), source.kind is :road | :trail | :river, zoom <= settings.max_zoom
-  require any ring in source.shape.rings { line == ring + [ring[0]] }
+  require sources.has(source), source.feature.kind is :road | :trail | :river
+  require source.first_zoom <= zoom <= settings.max_zoom
+  require any ring in source.feature.shape.rings { line == ring + [ring[0]] }
   require is_map_of(map, sources, settings)
 
   spec halvings = settings.max_zoom - zoom
@@ -89,7 +91,7 @@ pub proof fn a_wide_road_or_river_has_no_gap(
   prove every piece in cut {
     every cell: Cell {
       if piece.run.has(cell) {
-        shows_or_lists(map, Feature { ..source, shape: piece.shape }, zoom, cell)
+        shows_or_lists(map, source.part(zoom, piece.shape), zoom, cell)
       }
     }
   }
@@ -106,54 +108,53 @@ spec fn shows_stretch(map: Packed, source: Feature, zoom: Zoom, stretch: Stretch
   }
 }
 
-// Whatever the limit and the tolerance, a shelter's or a hazard's point, line or outline shows from
-// end to end, with all of its properties.
+// Whatever the rules, the limit and the tolerance, a shelter's or a hazard's point, line or outline
+// shows from end to end at every zoom, with all of its properties.
 pub proof fn no_warning_is_lost(
   map: Packed,
-  sources: [Feature],
+  sources: [Source],
   settings: Settings,
-  source: Feature,
+  source: Source,
   line: Stroke,
   zoom: Zoom,
 ) {
-  require sources.has(source), source.kind is :shelter | :hazard, zoom <= settings.max_zoom
-  require source.shape == Shape { strokes: [line] }
-    or any ring in source.shape.rings { line == ring + [ring[0]] }
+  require sources.has(source), source.feature.kind is :shelter | :hazard, zoom <= settings.max_zoom
+  require source.feature.shape == Shape { strokes: [line] }
+    or any ring in source.feature.shape.rings { line == ring + [ring[0]] }
   require is_map_of(map, sources, settings)
   claim any route: List<Stretch> {
     pieces.follows(route, line, settings.max_zoom - zoom, 0, settings.tile_size)
-      and every stretch in route { shows_stretch(map, source, zoom, stretch) }
+      and every stretch in route { shows_stretch(map, source.feature, zoom, stretch) }
   }
 
   cut = pieces_at(source, zoom, settings)
   prove every piece in cut {
     every cell: Cell {
       if piece.run.has(cell) {
-        shows(map, Feature { ..source, shape: piece.shape }, zoom, cell)
+        shows(map, Feature { ..source.feature, shape: piece.shape }, zoom, cell)
       }
     }
   }
 
   prove every stretch: Stretch {
-    if pieces.is_traced(stretch, cut) { shows_stretch(map, source, zoom, stretch) }
+    if pieces.is_traced(stretch, cut) { shows_stretch(map, source.feature, zoom, stretch) }
   }
 }
 
-// At each zoom, every feature is in some tile or is listed as left out of one.
+// From its first zoom on, every feature is in some tile or is listed as left out of one.
 pub proof fn nothing_vanishes(
   map: Packed,
-  sources: [Feature],
+  sources: [Source],
   settings: Settings,
-  source: Feature,
+  source: Source,
   zoom: Zoom,
 ) {
-  require sources.has(source), source.shape != Shape {}, zoom <= settings.max_zoom
+  require sources.has(source), source.feature.shape != Shape {}
+  require source.first_zoom <= zoom <= settings.max_zoom
   require is_map_of(map, sources, settings)
-  claim any shape: Shape, cell: Cell {
-    shows_or_lists(map, Feature { ..source, shape }, zoom, cell)
-  }
+  claim any shape: Shape, cell: Cell { shows_or_lists(map, source.part(zoom, shape), zoom, cell) }
 
   piece = pieces_at(source, zoom, settings)[0]
   cell = Cell { column: piece.run.first_column, row: piece.run.row }
-  prove shows_or_lists(map, Feature { ..source, shape: piece.shape }, zoom, cell)
+  prove shows_or_lists(map, source.part(zoom, piece.shape), zoom, cell)
 }

@@ -1,5 +1,6 @@
 // Applies the rules to each feature just once, and keeps what they decided for every zoom.
 import ./features { Feature, Property }
+import ./geometry { Shape }
 import ./index { Zoom }
 import ./rules { Rule }
 
@@ -10,7 +11,31 @@ pub type Source {
   property_zooms: List<Zoom>,
 }
 
-pub fn Source.properties_at(self, zoom: Zoom) -> List<Property> {
+pub spec fn have_distinct_ids(sources: [Source]) -> Bool {
+  every at, later in sources {
+    every earlier in 0..at { sources[earlier].feature.id != later.feature.id }
+  }
+}
+
+// Those of the first `count` properties that are stored at this zoom.
+spec fn Source.stored(self, zoom: Zoom, count: Int) -> [Property] {
+  claim result.size <= max(count, 0)
+
+  if not (0 < count <= min(@feature.properties.size, @property_zooms.size)) { return [] }
+  earlier = @stored(zoom, count - 1)
+  if @property_zooms[count - 1] <= zoom {
+    earlier + [@feature.properties[count - 1]]
+  } else {
+    earlier
+  }
+}
+
+// The feature as a tile of this zoom stores it, where it has this shape.
+pub spec fn Source.part(self, zoom: Zoom, shape: Shape) -> Feature {
+  Feature { ..@feature, properties: @stored(zoom, @feature.properties.size), shape }
+}
+
+fn Source.properties_at(self, zoom: Zoom) -> List<Property> {
   var stored = List<Property>()
   stored.reserve(@property_zooms.count(first => first <= zoom))
   for at, property in @feature.properties {
@@ -18,6 +43,17 @@ pub fn Source.properties_at(self, zoom: Zoom) -> List<Property> {
   }
 
   stored
+}
+
+// The fields are listed so that the old shape, which may be a whole coastline, isn't copied.
+pub fn Source.make_part(self, zoom: Zoom, take shape: Shape) -> Feature {
+  Feature {
+    id: @feature.id,
+    kind: @feature.kind,
+    importance: @feature.importance,
+    properties: @properties_at(zoom),
+    shape,
+  }
 }
 
 fn first_zoom(all_rules: [Rule], decider: Size?, max_zoom: Zoom) -> Zoom {
