@@ -11,6 +11,7 @@ import ./grid { TileSize }
 import ./index { Entry, Index, Settings, Zoom }
 import ./input
 import ./reports
+import ./rules { Rule }
 import ./schedule { Schedule }
 import ./simplify { Tolerance }
 import ./sketch { Width }
@@ -57,6 +58,7 @@ data BuildOptions {
   tile_size: TileSize = 4096,  // grid units across a tile at that zoom
   tolerance: Tolerance = 1,    // how far simplifying may move a line, in each zoom's units
   limit: SizeLimit = 65_536,   // the most bytes for one tile
+  rules: cli.File?,            // rules, in JSON Lines, for what shows at which zooms
 }
 
 data SketchOptions {
@@ -64,7 +66,7 @@ data SketchOptions {
 }
 
 Command is cli.Cli
-BuildOptions is cli.Cli { out as "-o --out MAP" }
+BuildOptions is cli.Cli { out as "-o --out MAP", rules as "--rules FILE" }
 SketchOptions is cli.Cli
 
 table Exit     | code: u8 {
@@ -91,11 +93,15 @@ fn warn_of_oversized(contents: Index) -> u8 {
 }
 
 // The map is already saved, so losing this doesn't fail the build.
-fn print_summary(packed: Packed) {
+fn print_summary(packed: Packed, all_rules: [Rule], counts: [Int]) {
   var summary = "wrote {packed.bytes.size} bytes: {reports.totals(packed.index)}\n"
   if packed.dropped_count > 0 {
     dropped = packed.dropped_count.with_noun("feature", "features")
     summary.add("left {dropped} out of crowded tiles\n")
+  }
+
+  for at, rule in all_rules {
+    summary.add("rule {rule.line}: {counts[at].with_noun("feature", "features")}\n")
   }
 
   io.write_stdout(summary) catch e {
@@ -127,21 +133,26 @@ fn check_replaceable(out: Path) {
   if would_lose_data { fail OutIsNotAMap {} }
 }
 
-// A wrong --out is reported before any fault of the features, even that they can't be read.
-fn read_features(source: Path?, out: Path) -> List<Feature> {
+fn read_rules(file: Path?) -> List<Rule> { rules.parse(io.read(file else return [])) }
+
+// A wrong --out is reported first, then a fault of the rules, and only then one of the features,
+// even that they can't be read.
+fn read_inputs(source: Path?, rules_file: Path?, out: Path) -> (List<Feature>, List<Rule>) {
   claim before input.parse(text) { last io.Reader.read_all returned all and text == all }
 
   contents = io.reader_or_stdin(source).read_all() catch cause {
     check_replaceable(out)
+    _ = read_rules(rules_file)
     fail cause
   }
 
   would_lose_input = is_input(out, source, contents) catch cause { fail Unwritable { cause } }
   if would_lose_input { fail OutIsInput {} }
   check_replaceable(out)
+  all_rules = read_rules(rules_file)
   parsed = input.parse(contents)
   if parsed.is_empty() { fail NoFeatures {} }
-  parsed
+  (parsed, all_rules)
 }
 
 fn run_build(source: cli.FileOrDash, options: BuildOptions) -> u8 {
@@ -170,7 +181,8 @@ fn run_build(source: cli.FileOrDash, options: BuildOptions) -> u8 {
   // A print that fails would end the program with a code of its own.
   claim Console.print never called
 
-  plan = Schedule.of(read_features(source.path(), options.out.path()), [], options.max_zoom)
+  (all_features, all_rules) = read_inputs(source.path(), options.rules?.path(), options.out.path())
+  plan = Schedule.of(all_features, all_rules, options.max_zoom)
   packed = build_map(plan.sources, Settings {
     max_zoom: options.max_zoom,
     tile_size: options.tile_size,
@@ -182,7 +194,7 @@ fn run_build(source: cli.FileOrDash, options: BuildOptions) -> u8 {
   check_replaceable(options.out.path())
   io.save(options.out.path(), packed.bytes) catch cause { fail Unwritable { cause } }
   code = warn_of_oversized(packed.index)
-  print_summary(packed)
+  print_summary(packed, all_rules, plan.counts)
   code
 }
 
@@ -228,6 +240,7 @@ fn main() -> u8 {
     match e {
       OutIsInput(_) => cli.report(cli.invalid("tourtiles", "--out is the input"))
       OutIsNotAMap(_) => cli.report(cli.invalid("tourtiles", "--out exists and isn't a map"))
+      rules.BadRule(bad) => complain(:bad_data, "rules line {bad.line}: {bad.reason}")
       input.BadLine(bad) => complain(:bad_data, "line {bad.number}: {bad.reason}")
       NoFeatures(_) => complain(:bad_data, "the input has no features")
       archive.NotAMap(_) => complain(:bad_data, "this isn't a map file")
