@@ -21,16 +21,16 @@ fn Rule.matches(self, feature: Feature) -> Bool {
   @required.all(property => feature.properties.has(property))
 }
 
-// The position of the rule that decides from which zoom the feature shows.
-pub fn for_feature(rules: [Rule], feature: Feature) -> Size? {
-  rules.find_where(rule => rule.properties.is_empty() and rule.matches(feature))
-}
+pub fn Rule.names(self, key: Str) -> Bool { @properties.any(name => name == key or name == "*") }
 
-// The position of the rule that decides from which zoom this property of the feature is stored.
-pub fn for_property(rules: [Rule], feature: Feature, key: Str) -> Size? {
-  rules.find_where(rule => {
-    rule.properties.any(name => name == key or name == "*") and rule.matches(feature)
-  })
+// The positions of the rules that match the feature, in order.
+pub fn matching(rules: [Rule], feature: Feature) -> List<Size> {
+  var found = List<Size>()
+  for at, rule in rules {
+    if rule.matches(feature) { found.push(at) }
+  }
+
+  found
 }
 
 pub data BadRule { line: Int, reason: Text }

@@ -67,9 +67,12 @@ pub fn Schedule.of(take parsed: List<Feature>, all_rules: [Rule], max_zoom: Zoom
   var sources = List<Source>(), counts = List.filled(all_rules.size, 0)
   sources.reserve(parsed.size)
   for feature in take parsed {
-    decider = rules.for_feature(all_rules, feature)
-    property_deciders =
-      feature.properties.map(property => rules.for_property(all_rules, feature, property.key))
+    matching = rules.matching(all_rules, feature)
+    decider = matching.first_where(at => all_rules[at].properties.is_empty())
+    property_deciders = feature.properties.map(property => {
+      matching.first_where(at => all_rules[at].names(property.key))
+    })
+
     if decider is some(at) { counts[at] += 1 }
     for at in Set.of(property_deciders.filter_map(found => found)) { counts[at] += 1 }
     sources.push(Source {
