@@ -9,6 +9,7 @@ pub type Source {
   pub readonly feature: Feature,
   pub readonly first_zoom: Zoom,
   property_zooms: List<Zoom>,
+  complete_from: Zoom,  // From here on, no property is held back.
 }
 
 pub spec fn have_distinct_ids(sources: [Source]) -> Bool {
@@ -36,6 +37,7 @@ pub spec fn Source.part(self, zoom: Zoom, shape: Shape) -> Feature {
 }
 
 fn Source.properties_at(self, zoom: Zoom) -> List<Property> {
+  if zoom >= @complete_from { return @feature.properties }
   var stored = List<Property>()
   stored.reserve(@property_zooms.count(first => first <= zoom))
   for at, property in @feature.properties {
@@ -60,6 +62,31 @@ fn first_zoom(all_rules: [Rule], decider: Size?, max_zoom: Zoom) -> Zoom {
   if decider is some(at) { min(all_rules[at].from, max_zoom) } else { 0 }
 }
 
+// Adds one to the count of each rule that decides anything about the feature.
+fn Source.of(
+  take feature: Feature,
+  all_rules: [Rule],
+  max_zoom: Zoom,
+  edit counts: [Int],
+) -> Source {
+  matching = rules.matching(all_rules, feature)
+  decider = matching.first_where(at => all_rules[at].properties.is_empty())
+  property_deciders = feature.properties.map(property => {
+    matching.first_where(at => all_rules[at].names(property.key))
+  })
+
+  if decider is some(at) { counts[at] += 1 }
+  for at in Set.of(property_deciders.filter_map(found => found)) { counts[at] += 1 }
+
+  property_zooms = property_deciders.map(found => first_zoom(all_rules, found, max_zoom))
+  Source {
+    feature,
+    first_zoom: first_zoom(all_rules, decider, max_zoom),
+    complete_from: property_zooms.max() else 0,
+    property_zooms,
+  }
+}
+
 // `counts` has, for each rule, the number of features that it decided anything about.
 pub data Schedule { sources: List<Source>, counts: List<Int> }
 
@@ -67,19 +94,7 @@ pub fn Schedule.of(take parsed: List<Feature>, all_rules: [Rule], max_zoom: Zoom
   var sources = List<Source>(), counts = List.filled(all_rules.size, 0)
   sources.reserve(parsed.size)
   for feature in take parsed {
-    matching = rules.matching(all_rules, feature)
-    decider = matching.first_where(at => all_rules[at].properties.is_empty())
-    property_deciders = feature.properties.map(property => {
-      matching.first_where(at => all_rules[at].names(property.key))
-    })
-
-    if decider is some(at) { counts[at] += 1 }
-    for at in Set.of(property_deciders.filter_map(found => found)) { counts[at] += 1 }
-    sources.push(Source {
-      feature,
-      first_zoom: first_zoom(all_rules, decider, max_zoom),
-      property_zooms: property_deciders.map(found => first_zoom(all_rules, found, max_zoom)),
-    })
+    sources.push(Source.of(feature, all_rules, max_zoom, edit counts))
   }
 
   Schedule { sources, counts }
