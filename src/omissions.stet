@@ -24,6 +24,8 @@ pub fn Omissions.add(edit self, entry: Size, feature: Feature) {
 
 // Takes the feature's label afresh, if it's listed.
 pub fn Omissions.relabel(edit self, feature: Feature) {
+  claim every entry: Int { @ids(entry) == (old self).ids(entry) }
+
   if @labels.has(feature.id) { @labels[feature.id] = feature.label() }
 }
 

@@ -25,6 +25,8 @@ pub fn Rule.names(self, key: Str) -> Bool { @properties.any(name => name == key 
 
 // The positions of the rules that match the feature, in order.
 pub fn matching(rules: [Rule], feature: Feature) -> List<Size> {
+  claim if feature.kind is :shelter | :hazard { result.is_empty() }
+
   var found = List<Size>()
   for at, rule in rules {
     if rule.matches(feature) { found.push(at) }

@@ -9,8 +9,12 @@ pub type Source {
   pub readonly feature: Feature,
   pub readonly first_zoom: Zoom,
   property_zooms: List<Zoom>,
-  complete_from: Zoom,  // From here on, no property is held back.
+  pub readonly complete_from: Zoom,  // From here on, no property is held back.
 }
+  claim @property_zooms.size == @feature.properties.size
+  claim every first in @property_zooms { first <= @complete_from }
+  // Whatever the rules, nothing of a shelter or a hazard is held back.
+  claim if @feature.kind is :shelter | :hazard { @first_zoom == 0 and @complete_from == 0 }
 
 pub spec fn have_distinct_ids(sources: [Source]) -> Bool {
   every at, later in sources {
@@ -21,8 +25,11 @@ pub spec fn have_distinct_ids(sources: [Source]) -> Bool {
 // Those of the first `count` properties that are stored at this zoom.
 spec fn Source.stored(self, zoom: Zoom, count: Int) -> [Property] {
   claim result.size <= max(count, 0)
+  claim if zoom >= @complete_from and 0 <= count <= @feature.properties.size {
+    result == @feature.properties[..count]
+  }
 
-  if not (0 < count <= min(@feature.properties.size, @property_zooms.size)) { return [] }
+  if not (0 < count <= @feature.properties.size) { return [] }
   earlier = @stored(zoom, count - 1)
   if @property_zooms[count - 1] <= zoom {
     earlier + [@feature.properties[count - 1]]
@@ -41,6 +48,8 @@ fn Source.properties_at(self, zoom: Zoom) -> List<Property> {
   var stored = List<Property>()
   stored.reserve(@property_zooms.count(first => first <= zoom))
   for at, property in @feature.properties {
+    invariant stored == @stored(zoom, at)
+
     if @property_zooms[at] <= zoom { stored.push(property) }
   }
 
@@ -49,6 +58,8 @@ fn Source.properties_at(self, zoom: Zoom) -> List<Property> {
 
 // The fields are listed so that the old shape, which may be a whole coastline, isn't copied.
 pub fn Source.make_part(self, zoom: Zoom, take shape: Shape) -> Feature {
+  claim result == @part(zoom, old shape)
+
   Feature {
     id: @feature.id,
     kind: @feature.kind,
@@ -69,6 +80,8 @@ fn Source.of(
   max_zoom: Zoom,
   edit counts: [Int],
 ) -> Source {
+  claim result.feature == old feature
+
   matching = rules.matching(all_rules, feature)
   decider = matching.first_where(at => all_rules[at].properties.is_empty())
   property_deciders = feature.properties.map(property => {
@@ -91,6 +104,9 @@ fn Source.of(
 pub data Schedule { sources: List<Source>, counts: List<Int> }
 
 pub fn Schedule.of(take parsed: List<Feature>, all_rules: [Rule], max_zoom: Zoom) -> Schedule {
+  claim result.sources.size == old parsed.size
+  claim every at, source in result.sources { source.feature == (old parsed)[at] }
+
   var sources = List<Source>(), counts = List.filled(all_rules.size, 0)
   sources.reserve(parsed.size)
   for feature in take parsed {
