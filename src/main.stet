@@ -156,10 +156,12 @@ fn read_inputs(source: Path?, rules_file: Path?, out: Path) -> (List<Feature>, L
 }
 
 fn run_build(source: cli.FileOrDash, options: BuildOptions) -> u8 {
-  // The map is built from all that was read, with the options that were given.
+  // The map is built from all that was read, with the rules and options that were given.
   claim before build_map(sources, settings) {
     last input.parse returned parsed
-      and sources.map(scheduled => scheduled.feature) == parsed
+      and last read_rules returned given
+      and schedule.is_schedule_of(sources, parsed, given, options.max_zoom)
+      and schedule.have_distinct_ids(sources)
       and (settings.max_zoom, settings.tile_size) == (options.max_zoom, options.tile_size)
       and (settings.tolerance, settings.limit) == (options.tolerance, options.limit)
   }

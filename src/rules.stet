@@ -14,18 +14,44 @@ pub data Rule {
   properties: List<Text> = [],  // With none, the rule is about the feature itself.
 }
 
+// With no key, whether the rule would decide the feature itself, and with one, that property of it.
+// This is spelled out apart from the code, so that a slip there can't pass for right.
+pub spec fn Rule.applies(self, feature: Feature, key: Text?) -> Bool {
+  @is_met_by(feature) and match key {
+    some(name) => @properties.has(name) or @properties.has("*")
+    none => @properties.size == 0
+  }
+}
+
+spec fn Rule.is_met_by(self, feature: Feature) -> Bool {
+  feature.kind is not :shelter | :hazard
+    and (@kind is none or @kind == feature.kind)
+    and (if @below is some(below) { feature.importance < below })
+    and every wanted in @required { feature.properties.has(wanted) }
+}
+
 fn Rule.matches(self, feature: Feature) -> Bool {
+  claim result == @is_met_by(feature)
+
   if feature.kind.is_essential { return false }
   if @kind is some(kind) and feature.kind != kind { return false }
   if @below is some(below) and feature.importance >= below { return false }
   @required.all(property => feature.properties.has(property))
 }
 
-pub fn Rule.names(self, key: Str) -> Bool { @properties.any(name => name == key or name == "*") }
+pub fn Rule.names(self, key: Str) -> Bool {
+  claim result == (@properties.has(key) or @properties.has("*"))
+
+  @properties.any(name => name == key or name == "*")
+}
 
 // The positions of the rules that match the feature, in order.
 pub fn matching(rules: [Rule], feature: Feature) -> List<Size> {
-  claim if feature.kind is :shelter | :hazard { result.is_empty() }
+  claim result.is_sorted()
+  claim every at in result { at < rules.size and rules[at].is_met_by(feature) }
+  claim every at, rule in rules {
+    if rule.is_met_by(feature) { result.has(at) }
+  }
 
   var found = List<Size>()
   for at, rule in rules {

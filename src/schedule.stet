@@ -69,6 +69,38 @@ pub fn Source.make_part(self, zoom: Zoom, take shape: Shape) -> Feature {
   }
 }
 
+// The first rule that applies decides, and what no rule decides is there from zoom 0.
+spec fn ruled_zoom(all_rules: [Rule], feature: Feature, key: Text?, max_zoom: Zoom) -> Int {
+  at = all_rules.find_where(rule => rule.applies(feature, key)) else return 0
+  if all_rules[at].from > max_zoom { max_zoom } else { all_rules[at].from }
+}
+
+pub spec fn Source.obeys(self, all_rules: [Rule], max_zoom: Zoom) -> Bool {
+  @first_zoom == ruled_zoom(all_rules, @feature, none, max_zoom)
+    and @complete_from <= max_zoom
+    and every at, property in @feature.properties {
+      @property_zooms[at] == ruled_zoom(all_rules, @feature, property.key, max_zoom)
+    }
+}
+
+// A tile stores just the properties whose first zoom has come, in their order.
+pub proof fn properties_are_stored_when_due(
+  source: Source,
+  all_rules: [Rule],
+  max_zoom: Zoom,
+  zoom: Zoom,
+  count: Size,
+) {
+  require source.obeys(all_rules, max_zoom), count <= source.feature.properties.size
+  claim source.stored(zoom, count) == source.feature.properties[..count].filter(property => {
+    ruled_zoom(all_rules, source.feature, property.key, max_zoom) <= zoom
+  })
+
+  if count > 0 {
+    properties_are_stored_when_due(source, all_rules, max_zoom, zoom, count - 1)
+  }
+}
+
 fn first_zoom(all_rules: [Rule], decider: Size?, max_zoom: Zoom) -> Zoom {
   if decider is some(at) { min(all_rules[at].from, max_zoom) } else { 0 }
 }
@@ -80,13 +112,17 @@ fn Source.of(
   max_zoom: Zoom,
   edit counts: [Int],
 ) -> Source {
-  claim result.feature == old feature
+  claim result.feature == old feature and result.obeys(all_rules, max_zoom)
 
   matching = rules.matching(all_rules, feature)
   decider = matching.first_where(at => all_rules[at].properties.is_empty())
   property_deciders = feature.properties.map(property => {
     matching.first_where(at => all_rules[at].names(property.key))
   })
+
+  prove every at, property in feature.properties {
+    property_deciders[at] == all_rules.find_where(rule => rule.applies(feature, property.key))
+  }
 
   if decider is some(at) { counts[at] += 1 }
   for at in Set.of(property_deciders.filter_map(found => found)) { counts[at] += 1 }
@@ -103,9 +139,19 @@ fn Source.of(
 // `counts` has, for each rule, the number of features that it decided anything about.
 pub data Schedule { sources: List<Source>, counts: List<Int> }
 
+pub spec fn is_schedule_of(
+  sources: [Source],
+  parsed: [Feature],
+  all_rules: [Rule],
+  max_zoom: Zoom,
+) -> Bool {
+  sources.size == parsed.size and every at, source in sources {
+    source.feature == parsed[at] and source.obeys(all_rules, max_zoom)
+  }
+}
+
 pub fn Schedule.of(take parsed: List<Feature>, all_rules: [Rule], max_zoom: Zoom) -> Schedule {
-  claim result.sources.size == old parsed.size
-  claim every at, source in result.sources { source.feature == (old parsed)[at] }
+  claim is_schedule_of(result.sources, old parsed, all_rules, max_zoom)
 
   var sources = List<Source>(), counts = List.filled(all_rules.size, 0)
   sources.reserve(parsed.size)
