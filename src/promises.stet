@@ -3,6 +3,7 @@
 part of build
 
 import ./geometry { Shape, Stroke }
+import ./rules { Rule }
 import ./strokes { Stretch }
 
 // Whether this tile of the map holds the part.
@@ -157,4 +158,69 @@ pub proof fn nothing_vanishes(
   piece = pieces_at(source, zoom, settings)[0]
   cell = Cell { column: piece.run.first_column, row: piece.run.row }
   prove shows_or_lists(map, source.part(zoom, piece.shape), zoom, cell)
+}
+
+// Whether cutting the feature up for this zoom gives it a piece in this tile.
+spec fn reaches(feature: Feature, settings: Settings, zoom: Zoom, cell: Cell) -> Bool {
+  if zoom > settings.max_zoom { return false }
+  cut = pieces.cut(feature, settings.max_zoom - zoom, settings.tolerance, settings.tile_size)
+  any piece in cut { piece.run.has(cell) }
+}
+
+// Before its first zoom, no tile shows a feature or lists it as left out. From then on, each tile
+// that it reaches does one or the other.
+pub proof fn a_feature_is_held_back_until_its_first_zoom(
+  map: Packed,
+  sources: [Source],
+  settings: Settings,
+  source: Source,
+  zoom: Zoom,
+  cell: Cell,
+) {
+  require sources.has(source), schedule.have_distinct_ids(sources), zoom <= settings.max_zoom
+  require is_map_of(map, sources, settings)
+
+  spec is_there = any part: Feature {
+    part.id == source.feature.id and shows_or_lists(map, part, zoom, cell)
+  }
+
+  claim if zoom < source.first_zoom { not is_there }
+  claim if zoom >= source.first_zoom { is_there == reaches(source.feature, settings, zoom, cell) }
+
+  prove every piece in pieces_at(source, zoom, settings) {
+    if piece.run.has(cell) {
+      shows_or_lists(map, source.part(zoom, piece.shape), zoom, cell)
+    }
+  }
+}
+
+// Whatever the rules, a tile of the deepest zoom is thinned from the same parts: those of every
+// feature of the input, with all of its properties.
+pub proof fn no_rule_touches_the_deepest_zoom(
+  map: Packed,
+  sources: [Source],
+  settings: Settings,
+  parsed: [Feature],
+  all_rules: [Rule],
+  part: Feature,
+  cell: Cell,
+) {
+  require schedule.is_schedule_of(sources, parsed, all_rules, settings.max_zoom)
+  require is_map_of(map, sources, settings)
+  claim shows_or_lists(map, part, settings.max_zoom, cell) == any feature in parsed {
+    any piece in pieces.cut(feature, 0, settings.tolerance, settings.tile_size) {
+      piece.run.has(cell) and part == Feature { ..feature, shape: piece.shape }
+    }
+  }
+
+  prove every at, feature in parsed {
+    pieces_at(sources[at], settings.max_zoom, settings)
+      == pieces.cut(feature, 0, settings.tolerance, settings.tile_size)
+  }
+
+  prove every at, feature in parsed {
+    every shape: Shape {
+      sources[at].part(settings.max_zoom, shape) == Feature { ..feature, shape }
+    }
+  }
 }
