@@ -178,3 +178,37 @@ for zoom, number in accounted_for:
 
 listed = subprocess.run([os.environ["PROGRAM"], "omitted", "map"], check=True, capture_output=True)
 assert drops and listed.stdout.decode().splitlines() == drops
+
+# With rules, the deepest zoom is as it was, and the others have just what's due.
+rules = [{"kind": "sight", "from": 30}, {"below": 90, "from": 2}, {"properties": ["*"], "from": 3}]
+with open("rules", "w") as file:
+    file.write("\n".join(map(json.dumps, rules)))
+plain = list(read_map(open("map", "rb").read()))
+built = subprocess.run([os.environ["PROGRAM"], "build", "-", *options, "--rules", "rules"],
+                       check=True, capture_output=True,
+                       input="\n".join(map(json.dumps, region)).encode())
+ruled = {(zoom, column, row): (tile, dropped)
+         for zoom, column, row, tile, dropped in read_map(open("map", "rb").read())}
+
+first_zoom = [0 if feature["id"] in essential else MAX_ZOOM if feature["kind"] == "sight"
+              else 2 if feature["importance"] < 90 else 0 for feature in region]
+named = sum("properties" in feature for feature in region if feature["id"] not in essential)
+assert built.stdout.decode().splitlines()[-3:] == [
+    f"rule 1: {first_zoom.count(MAX_ZOOM):,} features",
+    f"rule 2: {first_zoom.count(2):,} features",
+    f"rule 3: {named:,} features"]
+
+for zoom, column, row, plain_tile, plain_dropped in plain:
+    if zoom == MAX_ZOOM:
+        assert ruled.pop((zoom, column, row)) == (plain_tile, plain_dropped)
+        continue
+    reaching = [part[0] for part in read_tile(plain_tile)] + plain_dropped
+    if due := [number for number in reaching if first_zoom[number] <= zoom]:
+        tile, dropped = ruled.pop((zoom, column, row))
+        assert len(tile) <= LIMIT and essential.isdisjoint(dropped)
+        assert [part[0] for part in read_tile(tile)] + dropped == due
+        for number, properties, *_ in read_tile(tile):
+            are_due = zoom >= 3 or number in essential
+            assert properties == (region[number].get("properties", {}) if are_due else {})
+
+assert not ruled, "a tile that only held-back features reach is in the map"
