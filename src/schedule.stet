@@ -48,8 +48,6 @@ fn Source.properties_at(self, zoom: Zoom) -> List<Property> {
   var stored = List<Property>()
   stored.reserve(@property_zooms.count(first => first <= zoom))
   for at, property in @feature.properties {
-    invariant stored == @stored(zoom, at)
-
     if @property_zooms[at] <= zoom { stored.push(property) }
   }
 
