@@ -62,7 +62,7 @@ In a sketch, a shelter or a hazard covers all else in its character, and a chara
 
 A build replaces an existing file only if it's empty or begins with `TOURMAP1`, as a map does, so a map that's damaged further in can be rebuilt. A link counts as the file that it leads to.
 
-The exit code is 0 on success, 1 for bad features or none, a damaged map or a tile that isn't there, 2 for a bad command line, an `--out` that isn't a map or an input that can't be read, and 3 if the map can't be written or `--out` can't be read to tell what it is. **It's 4 if the map was written, but some tile is over the limit** with only shelters and hazards left. Those tiles are named on standard error, and marked by `list`.
+The exit code is 0 on success, 1 for bad features or none, a bad rule, a damaged map or a tile that isn't there, 2 for a bad command line, an `--out` that isn't a map or an input or a rules file that can't be read, and 3 if the map can't be written or `--out` can't be read to tell what it is. **It's 4 if the map was written, but some tile is over the limit** with only shelters and hazards left. Those tiles are named on standard error, and marked by `list`.
 
 ## The input
 
@@ -92,16 +92,59 @@ The deepest zoom has the input's own grid, and each zoom above it halves every c
 | `--tile-size` | 4096 | Units across a tile |
 | `--tolerance` | 1 | How many of a zoom's units simplifying may move a line. Shelters and hazards are only rounded to the zoom's grid |
 | `--limit` | 65536 | The most bytes for one tile |
+| `--rules` | none | A file of rules for what shows at which zooms |
 
 FORMAT.md describes the file, for anyone who writes a viewer. A build works in memory: a million features (340 MB) at nine zooms took 42 seconds and 1.6 GB. It also needs room for each tile that a line or a shore crosses: a sea across the whole grid took 7 seconds and 0.5 GB with the default options, and smaller tiles take more in proportion.
 
+## Rules
+
+With no rules, every feature is at every zoom with all its properties, unless it's dropped for size. `--rules FILE` holds things back until a later zoom. The file has a JSON object on each line, and may have blank lines and a byte-order mark. These are examples/island-rules.jsonl:
+
+```
+{"where":{"name":"Lighthouse"},"from":0}
+{"kind":"sight","from":3}
+{"below":40,"from":2}
+{"properties":["name"],"from":1}
+{"properties":["*"],"from":4}
+```
+
+The lighthouse always shows, other sights show from zoom 3, and anything else that's minor shows from zoom 2. Names are stored from zoom 1, and other properties only at zoom 4.
+
+```
+$ tmp/main build examples/island.jsonl -o tmp/island.map --tile-size 256 --limit 400 --rules examples/island-rules.jsonl
+wrote 13675 bytes: 329 tiles at zooms 0 to 4, stored as 172 distinct
+rule 1: 1 feature
+rule 2: 2 features
+rule 3: 1 feature
+rule 4: 9 features
+rule 5: 4 features
+```
+
+The summary names each rule by its line, and counts the features for which it decided the feature itself or at least one property. So a rule with 0 does nothing.
+
+| Field | Meaning |
+|-|-|
+| `from` | Required: the first zoom to show at, from 0 to 30. Any beyond the deepest zoom counts as the deepest |
+| `kind` | Matches features of this kind, which can't be `shelter` or `hazard` |
+| `below` | A whole number. Matches features whose importance is less |
+| `where` | An object of strings, numbers and booleans. Matches features that have all these properties in the input, with the same types and values. Numbers compare as written, so `4.5` isn't `4.50` |
+| `properties` | A list of one or more names, in which `"*"` stands for every name. Makes this a rule about those properties, and not about the feature itself |
+
+A rule matches a feature that meets all of its conditions, but never a shelter or a hazard. The first matching rule without `properties` decides a feature's first zoom, and the first matching rule that names a property decides that property's. Whatever no rule decides is there from zoom 0.
+
+What's held back takes no room, and isn't counted or listed as left out. A tile that only held-back features would reach isn't in the map. `omitted` still names a feature that's dropped for size where its name is held back.
+
+The first bad line stops the build, with `rules line N:` and the reason.
+
 ## What's proved, and what's tested
 
-Proved of every build that finishes, at every zoom. The first three are in src/promises.stet.
-- **No road or river has a gap.** A line's stretches form one unbroken route from its start to its end, each within its own tile. Every stretch is in the map, unless its tile lists the line as left out. The route goes through each bend of the simplified line, and that line is within the tolerance of every point that was put in, once those are rounded to the zoom's grid. A road, a trail or a river that's an area has such a route around each ring, as lines or as what's judged to be the edge of its fill. A lake, a forest or a sea may lose the parts that are too thin to fill.
-- **No shelter or hazard is lost.** Whatever the limit and the tolerance, its point, its line or each ring's outline has such a route, with no tolerance, and all of it is in the map with the feature's properties. A stretch of an outline is there as a line, or else was judged to be the edge of the tile's fill. That judgment is only tested.
-- **Nothing vanishes.** Every feature is in some tile, or is listed as left out of one. Each tile holds or lists all that was cut into it, and nothing else.
-- **Less important features go first.** Apart from shelters and hazards, nothing stays in a tile while something more important goes. Nothing goes from a tile that fits, and a thinned tile wouldn't fit with the most important of its dropped features put back.
+Proved of every build that finishes, at every zoom. The first five are in src/promises.stet.
+- **From its first zoom on, no road or river has a gap.** A line's stretches form one unbroken route from its start to its end, each within its own tile. Every stretch is in the map, unless its tile lists the line as left out. The route goes through each bend of the simplified line, and that line is within the tolerance of every point that was put in, once those are rounded to the zoom's grid. A road, a trail or a river that's an area has such a route around each ring, as lines or as what's judged to be the edge of its fill. A lake, a forest or a sea may lose the parts that are too thin to fill.
+- **No shelter or hazard is lost.** Whatever the rules, the limit and the tolerance, its point, its line or each ring's outline has such a route, with no tolerance, and all of it is in the map with all the feature's properties. A stretch of an outline is there as a line, or else was judged to be the edge of the tile's fill. That judgment is only tested.
+- **Nothing vanishes.** From its first zoom on, every feature is in some tile, or is listed as left out of one. Each tile holds or lists all that was cut into it, and nothing else.
+- **A feature is held back just until its first zoom.** Before that, no tile holds or lists it. From then on, every tile that it's cut into does. Its first zoom, and each property's, is the one that the first matching rule gives, and a tile has just the properties that are due, in their order.
+- **No rule touches the deepest zoom.** Whatever the rules, each of its tiles is thinned from the same features, with all their properties. That thinning then gives the same bytes and the same list is only tested.
+- **Less important features go first.** Apart from shelters and hazards, nothing stays in a tile while something more important is dropped. Nothing goes from a tile that fits, and a thinned tile wouldn't fit with the most important of its dropped features put back.
 - **An oversized tile is reported.** It has only shelters and hazards left. Once the map is saved, a warning gives that tile's place and size, no other tile gets one, and the build's code is 4 if there's a warning and 0 if there isn't.
 - **Identical tiles are stored once.** No tile has two entries in the index, and each entry leads to its own tile's bytes in the file. Identical here means byte for byte.
 - The program changes no file, except by saving the map that it has just built from all that it read, with a feature for each line that isn't blank. No map is made from no features.
@@ -116,8 +159,9 @@ Only tested, mostly on generated shapes and maps:
 - Away from its shore, an area fills the same places in the map as in the input, holes included. An outline is left undrawn only where filled ground lies along it, and an area that fills nothing becomes a line or a dot.
 - Tiles that an area wholly covers draw it alike, so that open sea is shared, and cutting an area takes time for its shore and not for its open water.
 - A feature that's in the map draws something. No feature is in a tile twice, and the order of the input doesn't change the map.
-- Tiles, the index and the list of what was left out read back as written, and damage is refused. A second reader, written from FORMAT.md, checks the rules and the fills again on a map of 20,000 features.
+- Tiles, the index and the list of what was left out read back as written, and damage is refused. A second reader, written from FORMAT.md, checks the promises and the fills again on a map of 20,000 features, and compares it with one that's built with rules.
 - A crash or a failing disk leaves the old map or the new one, and a build doesn't write over its input. It does replace an empty file or a damaged map.
-- Reading the input, and what the commands print.
+- A tile that only held-back features would reach isn't in the map, and a dropped feature keeps its name where that's held back.
+- Reading the input and the rules, the summary's count for each rule, and what the commands print.
 
 Checked at run time: checksums, on each part of a map that's read, and arithmetic and indexes, which stop the program instead of going wrong.
