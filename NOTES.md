@@ -1,7 +1,7 @@
 # Notes
 
 ## Open questions for the owner
-None.
+- May a name in a sketch cover a shelter or a hazard? The ticket for `--names` puts a name "in place of the characters that were there", but rule 9 says that nothing hides one. Rule 9 is kept: there's no room for a name over an `S`, a `!` or a `$`. The price is that a dot well inside a hazard's or a shelter's area isn't named, and is counted as having no room.
 
 ## Rules that must always hold
 1. A road that crosses between two tiles meets their common edge at the same point in both.
@@ -12,10 +12,12 @@ None.
 6. A tile shows what was put in: the same places, to within the simplification, and the same properties in the same order, apart from those that are held back.
 7. A failed build leaves the old map as it was, and a damaged map is refused, never misread.
 8. A build never replaces a file that holds something other than a map, and never saves a map made from no features.
-9. In a sketch, nothing hides a shelter or a hazard.
+9. In a sketch, nothing hides a shelter or a hazard, not even a name.
 10. From its first zoom on, a river has no gap, except in a tile that lists it as left out.
 11. Whatever the rules file says, each tile of the deepest zoom, and what's listed as left out of it, is just as it would be with no rules.
 12. Before its first zoom, a feature is in no tile, and isn't listed as left out. From that zoom on, every tile that it reaches shows it or lists it as left out.
+13. In a sketch with names, a name is written whole, beside its own dot, or is counted as having no room.
+14. Every row of a sketch keeps its number of characters, whatever the names.
 
 ## Other rules
 - A point on a tile's edge, or a line along it, is in the tile to the east or south. A line that only touches an edge stays in its own tile, and one through a corner goes straight to the opposite tile.
@@ -36,4 +38,8 @@ None.
 - A build refuses to write over its input, even if that comes through a pipe. An exact copy of the input is refused too.
 - A build complains first that --out is the input, then that it isn't a map or can't be read, then of the rules, and only then of the features, even if their file is missing. It looks at --out again just before it saves.
 - A command checks only the parts of a map that it reads, so one damaged tile doesn't spoil the others.
-- A sketch's legend names each kind that's in the tile, even one that's covered. It ends with `$ shelter and hazard` just when the picture has a `$`.
+- A sketch's legend names each kind that's in the tile, even one that's covered. It ends with `$ shelter and hazard` just when the picture has a `$` that isn't part of a name.
+- Whether a feature is a single dot goes by what the tile stores. So a line or an area that has shrunk to one point at that zoom is named, even if each of its rings left a dot there.
+- Of the sights, shelters and hazards whose dots share a character, the first keeps the others from being named even if it has no name itself.
+- A name may cover another sight's dot. That sight's name is then counted as having no room.
+- A direction mark or a line separator in a name shows as U+FFFD, as a control character does. The count of names with no room has commas, as in `1,000`.
