@@ -1,6 +1,6 @@
 // Draws a tile in characters.
 import ./features { Feature, Kind }
-import ./geometry { Point, Ring, Stroke }
+import ./geometry { Point, Ring, Shape, Stroke }
 import ./grid { TileSize }
 
 // In characters. No terminal is wider.
@@ -18,16 +18,19 @@ table symbol(kind: Kind) -> Char {
   :shelter => 'S'
 }
 
-// What one character of the picture shows.
-type Mark = blank | one(Kind) | shelter_and_hazard
+// What one character of the picture shows. A letter is a part of a name, or one of its brackets.
+type Mark = blank | one(Kind) | shelter_and_hazard | letter(Char)
 
 fn Mark.character(self) -> Char {
   match self {
     :blank => ' '
     :one(kind) => symbol(kind)
     :shelter_and_hazard => '$'
+    :letter(letter) => letter
   }
 }
+
+fn Mark.is_warning(self) -> Bool { self is :one(:shelter | :hazard) | :shelter_and_hazard }
 
 // Later kinds cover earlier ones, except that a shelter and a hazard share the character.
 fn Mark.adding(self, kind: Kind) -> Mark {
@@ -50,6 +53,7 @@ spec fn stands_for(character: Char, kind: Kind) -> Bool {
 spec fn shows_warning(rows: [List<Mark>], column: Int, row: Int, kind: Kind) -> Bool {
   0 <= row < rows.size
     and 0 <= column < rows[row].size
+    and rows[row][column] is not :letter(_)
     and stands_for(rows[row][column].character(), kind)
 }
 
@@ -125,6 +129,62 @@ fn Canvas.draw_area(edit self, rings: [Ring], kind: Kind) {
   }
 }
 
+// A sight, a shelter or a hazard that's at just one point. Its name is empty if it has none.
+data Dot { column: Size, row: Size, name: List<Char> }
+
+// An area that has shrunk to a point leaves a dot there for each of its rings.
+fn only_point(shape: Shape) -> Point? {
+  point = (try shape.strokes.first())[0]
+  is_dot = shape.rings.is_empty() and shape.strokes.all(stroke => stroke == [point])
+  if is_dot { point } else { none }
+}
+
+fn Canvas.dot_of(self, feature: Feature) -> Dot? {
+  if feature.kind is not :sight | :shelter | :hazard { return none }
+  point = try only_point(feature.shape)
+  Dot {
+    column: @locate(point.x, @width) / fractions,
+    row: @locate(point.y, @rows.size) / fractions,
+    name: feature.label().name.char_list(),
+  }
+}
+
+// A name stays within the frame, covers no shelter or hazard, and doesn't touch another name.
+fn has_room(marks: [Mark], start: Int, end: Int) -> Bool {
+  0 <= start <= end <= marks.size
+    and not marks[start..end].any(mark => mark.is_warning())
+    and not marks[max(start - 1, 0)..min(end + 1, marks.size)].any(mark => mark is :letter(_))
+}
+
+// The column where a name of this length starts: right of its dot if there's room, or else left.
+fn find_room(marks: [Mark], column: Size, length: Size) -> Int? {
+  if has_room(marks, column + 1, column + 1 + length) { return column + 1 }
+  if has_room(marks, column - length, column) { return column - length }
+  none
+}
+
+// Returns false if there's no room.
+fn Canvas.write_name(edit self, dot: Dot) -> Bool {
+  letters = ['['] + dot.name + [']']
+  start = find_room(@rows[dot.row], dot.column, letters.size) else return false
+  for at, letter in letters { @rows[dot.row][start + at] = :letter(letter) }
+  true
+}
+
+// Returns how many names were left off. Only the first dot in a character can be named.
+fn Canvas.write_names(edit self, dots: [Dot]) -> Int {
+  var taken = Set<(Size, Size)>(), left_off = 0
+  for dot in dots {
+    is_first = not taken.has((dot.column, dot.row))
+    taken.add((dot.column, dot.row))
+    if dot.name.is_empty() { continue }
+    is_written = is_first and @write_name(dot)
+    if not is_written { left_off += 1 }
+  }
+
+  left_off
+}
+
 fn Canvas.framed(self) -> List<Text> {
   border = "+{"-".repeat(@width)}+"
   var lines: List<Text> = [border]
@@ -137,8 +197,13 @@ fn Canvas.framed(self) -> List<Text> {
   lines + [border]
 }
 
-// Returns the lines of the picture, and then a legend.
-pub fn draw(contents: [Feature], size: TileSize, width: Width) -> List<Text> {
+// Returns the lines of the picture, a legend, and then a count of any names that were left off.
+pub fn draw(
+  contents: [Feature],
+  size: TileSize,
+  width: Width,
+  with_names: Bool = false,
+) -> List<Text> {
   var canvas = Canvas.new(size, width)
   for feature in contents {
     canvas.draw_area(feature.shape.rings, feature.kind)
@@ -148,5 +213,14 @@ pub fn draw(contents: [Feature], size: TileSize, width: Width) -> List<Text> {
   kinds = Kind.all.filter(kind => contents.any(feature => feature.kind == kind))
   var legend = kinds.map(kind => "{symbol(kind)} {kind.name}").join("  ")
   if canvas.rows.any(row => row.has(:shelter_and_hazard)) { legend.add("  $ shelter and hazard") }
-  canvas.framed() + [if kinds.is_empty() { "nothing is in this tile" } else { legend }]
+  var footer: List<Text> = [if kinds.is_empty() { "nothing is in this tile" } else { legend }]
+  if with_names {
+    dots = contents.filter_map(feature => canvas.dot_of(feature))
+    left_off = canvas.write_names(dots)
+    if left_off > 0 {
+      footer.push("no room for {left_off.with_noun("name", "names")}")
+    }
+  }
+
+  canvas.framed() + footer
 }

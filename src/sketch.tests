@@ -1,4 +1,4 @@
-import ./geometry { Shape }
+import ./features { Property, Value }
 import ./samples { NearPairs, points }
 
 fn feature(kind: Kind, shape: Shape) -> Feature { Feature { id: 1, kind, importance: 0, shape } }
@@ -79,4 +79,79 @@ test "nothing hides a shelter or a hazard, and other things cover each other in 
   legend.dedup()
   if lines[..last].any(line => line.contains("$")) { legend.push("$ shelter and hazard") }
   expect lines[last] == legend.join("  ")
+}
+
+fn named(kind: Kind, shape: Shape, name: Value) -> Feature {
+  Feature { ..feature(kind, shape), properties: [Property { key: "name", value: name }] }
+}
+
+fn dot_at(x: Int) -> Shape { Shape { strokes: [points([(x, 0)])] } }
+fn spot(kind: Kind, x: Int, name: Str = "") -> Feature { named(kind, dot_at(x), :text(name)) }
+
+// The top row of a sketch that has a unit for each column, and any line that follows its legend.
+fn top_row(contents: [Feature]) -> List<Text> {
+  lines = draw(contents, 12, 12, with_names: true)
+  [lines[1]] + lines[9..]
+}
+
+const one_left_off = "no room for 1 name"
+
+test "a name goes right of its dot, or else left, or else is counted" {
+  expect top_row([spot(:sight, 5, "Mill")]) == ["|     *[Mill]|"]
+  expect top_row([spot(:sight, 6, "Mill")]) == ["|[Mill]*     |"]
+  expect top_row([spot(:sight, 12, "Mill")]) == ["|     [Mill]*|"]
+  expect top_row([spot(:sight, 6, "Mills")]) == ["|      *     |", one_left_off]
+}
+
+test "a name doesn't touch an earlier one" {
+  expect top_row([spot(:sight, 0, "a"), spot(:sight, 4, "b")]) == ["|*[a]*[b]    |"]
+  expect top_row([spot(:sight, 11, "a"), spot(:sight, 4, "b")]) == ["| [b]*   [a]*|"]
+  expect top_row([spot(:sight, 0, "abc"), spot(:sight, 9, "d")]) == ["|*[abc]   *  |", one_left_off]
+}
+
+test "a name goes elsewhere, or nowhere, rather than cover a shelter or a hazard" {
+  mill = spot(:sight, 5, "Old")
+  expect top_row([mill, spot(:shelter, 6)]) == ["|[Old]*S     |"]
+  expect top_row([mill, spot(:hazard, 10)]) == ["|[Old]*    ! |"]
+  expect top_row([mill, spot(:hazard, 11)]) == ["|     *[Old]!|"]
+  expect top_row([mill, spot(:hazard, 8), spot(:shelter, 8), spot(:shelter, 0)])
+    == ["|S    *  $   |", one_left_off]
+
+  flood = feature(:hazard, Shape { rings: [points([(0, 0), (12, 0), (12, 12), (0, 12)])] })
+  expect top_row([spot(:shelter, 5, "Hut"), flood]) == ["|!!!!!$!!!!!!|", one_left_off]
+}
+
+test "a sight that's under a name isn't named" {
+  expect top_row([spot(:shelter, 4, "Hut"), spot(:sight, each(5..10), "a")])
+    == ["|    S[Hut]  |", one_left_off]
+}
+
+test "only the first dot in a character can be named, even if it has no name" {
+  mill = spot(:sight, 5, "Old")
+  expect top_row([spot(:shelter, 5, "Hut"), mill]) == ["|     S[Hut] |", one_left_off]
+  expect top_row([spot(:shelter, 5), mill, mill]) == ["|     S      |", "no room for 2 names"]
+  expect top_row([spot(:lake, 5, "Tarn"), mill, spot(:sight, 5)]) == ["|     *[Old] |"]
+}
+
+test "just a single dot is named, and just by a string or a number" {
+  (here, there) = (points([(1, 0)]), points([(2, 0)]))
+  expect top_row([named(:sight, Shape { strokes: [here, here] }, :number("4.50"))])
+    == ["| *[4.50]    |"]
+
+  unnamed = each(
+    named(:sight, dot_at(1), :flag(true)),
+    feature(:sight, dot_at(1)),
+    spot(:road, 1, "a"),
+    named(:sight, Shape { strokes: [here + there] }, :text("a")),
+    named(:sight, Shape { strokes: [here, there] }, :text("a")),
+    named(:sight, Shape { rings: [everywhere], strokes: [here] }, :text("a")),
+    named(:sight, Shape {}, :text("a")),
+  )
+  expect draw([unnamed], 40, 40, with_names: true) == draw([unnamed], 40, 40)
+}
+
+test "a name's own letters aren't taken for shelters or hazards" {
+  lines = draw([spot(:sight, 0, "$S!")], 6, 6, with_names: true)
+  expect lines[1] == "|*[$S!]|"
+  expect lines[5..] == ["* sight"]
 }
