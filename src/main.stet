@@ -63,6 +63,7 @@ data BuildOptions {
 
 data SketchOptions {
   width: Width = 64,  // characters across the tile
+  names: Bool,        // write names beside sights, shelters and hazards
 }
 
 Command is cli.Cli
@@ -211,9 +212,9 @@ fn inspect(map: Archive, wanted: Address) -> List<Text> {
   reports.inspection(map.index, wanted, entry, map.read_tile(entry))
 }
 
-fn draw(map: Archive, wanted: Address, width: Width) -> List<Text> {
+fn draw(map: Archive, wanted: Address, options: SketchOptions) -> List<Text> {
   found = map.read_tile(find_entry(map, wanted))
-  sketch.draw(found.contents, map.index.settings.tile_size, width)
+  sketch.draw(found.contents, map.index.settings.tile_size, options.width, options.names)
 }
 
 fn list_omitted(map: Archive, wanted: Address?) -> List<Text> {
@@ -227,7 +228,7 @@ fn run(command: Command) -> u8 {
     :build(source, options) => return run_build(source, options)
     :list(map) => reports.listing(archive.open(map.path()).index)
     :inspect(map, wanted) => inspect(archive.open(map.path()), wanted)
-    :sketch(map, wanted, options) => draw(archive.open(map.path()), wanted, options.width)
+    :sketch(map, wanted, options) => draw(archive.open(map.path()), wanted, options)
     :omitted(map, wanted) => list_omitted(archive.open(map.path()), wanted)
   }
 

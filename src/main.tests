@@ -159,6 +159,125 @@ test "a sketch shows where a shelter and a hazard share a character" with scenar
   })
 }
 
+const glen: [u8] = embed "../test/glen.jsonl"
+
+// The glen's map has names from zoom 1.
+fn with_glen(scene: fn()) {
+  with_tool(() => {
+    write_file("rules", `{"properties":["name"],"from":1}`)
+    expect run_command("build - -o map --max-zoom 1 --tile-size 24 --rules rules", input: glen)
+      == printed(
+        "wrote 658 bytes: 3 tiles at zooms 0 to 1, stored as 3 distinct\nrule 1: 17 features"
+      )
+    scene()
+  })
+}
+
+test "a sketch has names just if they're asked for" with scenarios {
+  with_glen(() => {
+    expect run_command("sketch map 1/0/0 --width 24 --names") == printed("""
+      +------------------------+
+      |  S[Ridge Hut]          |
+      |                        |
+      |####*[Old Mill]#########|
+      |                        |
+      |            [Rockfall]! |
+      |                        |
+      |                 *[Café]|
+      |                        |
+      |   o                    |
+      |                        |
+      |            *           |
+      |                        |
+      +------------------------+
+      o lake  # road  * sight  ! hazard  S shelter
+      no room for 1 name
+      """)
+    expect run_command("sketch map 1/0/0 --width 24") == printed("""
+      +------------------------+
+      |  S                     |
+      |                        |
+      |####*###################|
+      |                        |
+      |                      ! |
+      |                        |
+      |                 *      |
+      |                        |
+      |   o                    |
+      |                        |
+      |            *           |
+      |                        |
+      +------------------------+
+      o lake  # road  * sight  ! hazard  S shelter
+      """)
+  })
+}
+
+test "names that have no room are counted" with scenarios {
+  with_glen(() => {
+    expect run_command("sketch map 1/1/0 --width 24 --names") == printed("""
+      +------------------------+
+      |        *[Well]     *   |
+      |                        |
+      |########################|
+      |                        |
+      |          *[Abbey]      |
+      |                        |
+      |*[1848]         *   *   |
+      |                        |
+      |*[Up�per]               |
+      |                        |
+      |  [Cross]*       [Fort]*|
+      |*[Dam]    *****         |
+      +------------------------+
+      # road  * sight
+      no room for 2 names
+      """)
+    expect run_command("sketch map 1/0/0 --width 8 --names") == printed("""
+      +--------+
+      |S*######|
+      |       !|
+      | o   *  |
+      |    *   |
+      +--------+
+      o lake  # road  * sight  ! hazard  S shelter
+      no room for 5 names
+      """)
+  })
+}
+
+test "a name that's held back isn't written or counted" with scenarios {
+  with_glen(() => {
+    expect run_command("sketch map 0/0/0 --width 24 --names") == printed("""
+      +------------------------+
+      | S[Ridge Hut]   *     * |
+      |##*#####################|
+      |           ![Rockfall]  |
+      |        *   *       * * |
+      | o          *           |
+      |      *     *   ****   *|
+      |                        |
+      |                        |
+      |                        |
+      |                        |
+      |                        |
+      |                        |
+      +------------------------+
+      o lake  # road  * sight  ! hazard  S shelter
+      """)
+  })
+}
+
+test "a name can't control the terminal, or change the length of its row" with scenarios {
+  name = `\u001b\t\u0000\u009b\u202e\u2028山🏔e\u0301`
+  hut = `{"id":1,"kind":"shelter","importance":0,"point":[0,0],"properties":{"name":"NAME"}}`
+  with_tool(() => {
+    _ = run_command("build - -o map", input: hut.replace("NAME", name))
+    expect run_command("sketch map 0/0/0 --width 14 --names").stdout.lines()[1]
+      == "|S[������山🏔e\u{301}] |"
+  })
+}
+
 // A river and a lake, each of two pools that are joined by a narrow channel.
 const water: [u8] = embed "../test/water.jsonl"
 
@@ -196,7 +315,7 @@ test "lists what was left out, of every tile or of one" with scenarios {
 }
 
 test "a tile that the map doesn't have is an error" with scenarios {
-  command = each("inspect", "sketch", "omitted")
+  command = each("inspect", "sketch", "sketch --names", "omitted")
   with_map(1000, () => {
     expect run_command("{command} map 1/9/9") == refused(1, "the map has no tile 1/9/9")
     expect run_command("{command} map 1/9").exit_code == 2
