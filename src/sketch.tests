@@ -155,3 +155,73 @@ test "a name's own letters aren't taken for shelters or hazards" {
   expect lines[1] == "|*[$S!]|"
   expect lines[5..] == ["* sight"]
 }
+
+table Name | text: Str {
+  empty    | ""
+  short    | "é"
+  tricky   | "]S["
+  long     | "Old Mill"
+}
+
+table Sort | kind: Kind {
+  sight    | :sight
+  shelter  | :shelter
+  hazard   | :hazard
+  lake     | :lake
+}
+
+// These fill two rows of a tile that's 20 units and 20 characters wide, so they often meet.
+type Across = Int where 0 <= it <= 20
+type Down = Int where 0 <= it <= 2
+data Spot { sort: Sort, x: Across, y: Down, name: Name }
+
+fn Spot.as_feature(self) -> Feature {
+  named(@sort.kind, Shape { strokes: [points([(@x, @y)])] }, :text(@name.text))
+}
+
+// The column and the line, counting the frame.
+fn Spot.place(self) -> (Int, Int) { (min(@x, 19) + 1, @y / 2 + 1) }
+
+// Writes the names on the text of a sketch that has none, keeping a list of where they went.
+fn with_names_added(plain: [Text], spots: [Spot]) -> List<Text> {
+  dots = spots.filter(one => one.sort is not :lake)
+  var lines = plain.map(line => line.char_list()), spans = List<(Int, Int, Int)>(), missing = 0
+  for at, dot in dots {
+    if dot.name is :empty { continue }
+    (column, line) = dot.place()
+    letters = "[{dot.name.text}]".char_list()
+    free = [column + 1, column - letters.size].filter(first => {
+      last = first + letters.size - 1
+      first >= 1
+        and last <= 20
+        and not plain[line].bytes[first..=last].any(mark => mark is 'S' | '!' | '$')
+        and spans.all(((other, from, to)) => other != line or last + 1 < from or to + 1 < first)
+    })
+
+    if free.is_empty() or dots[..at].any(earlier => earlier.place() == dot.place()) {
+      missing += 1
+      continue
+    }
+
+    spans.push((line, free[0], free[0] + letters.size - 1))
+    for offset, letter in letters { lines[line][free[0] + offset] = letter }
+  }
+
+  var texts = lines.map(line => line.map(letter => "{letter}").join(""))
+  if missing == 1 { texts.push(one_left_off) }
+  if missing > 1 { texts.push("no room for {missing} names") }
+  texts
+}
+
+test "names are placed as a plain model places them" (
+  spots: List<Spot>,
+  corners: List<(Across, Down)>,
+) {
+  var contents = spots.map(one => one.as_feature())
+  if not corners.is_empty() {
+    outline = points(corners.map(((x, y)) => (x, y)))
+    contents.push(feature(each(Kind.road, Kind.hazard), Shape { rings: [outline] }))
+  }
+
+  expect draw(contents, 20, 20, with_names: true) == with_names_added(draw(contents, 20, 20), spots)
+}
