@@ -45,6 +45,8 @@ fn Mark.adding(self, kind: Kind) -> Mark {
 type Canvas { size: TileSize, width: Width, rows: List<List<Mark>> }
   // Once a character shows a shelter or a hazard, nothing that's drawn later hides it.
   claim every method { hides_nothing(old @rows, @rows) }
+  // Every row keeps its number of characters.
+  claim every row in @rows { row.size == @width }
 
 spec fn stands_for(character: Char, kind: Kind) -> Bool {
   (kind is :shelter and character is 'S' | '$') or (kind is :hazard and character is '!' | '$')
@@ -150,7 +152,19 @@ fn Canvas.dot_of(self, feature: Feature) -> Dot? {
 }
 
 // A name stays within the frame, covers no shelter or hazard, and doesn't touch another name.
+spec fn is_free(marks: [Mark], start: Int, end: Int) -> Bool {
+  0 <= start <= end <= marks.size and every at, mark in marks {
+    if mark is :letter(_) {
+      at < start - 1 or at > end
+    } else {
+      at < start or at >= end or mark.character() is not 'S' | '!' | '$'
+    }
+  }
+}
+
 fn has_room(marks: [Mark], start: Int, end: Int) -> Bool {
+  claim result == is_free(marks, start, end)
+
   0 <= start <= end <= marks.size
     and not marks[start..end].any(mark => mark.is_warning())
     and not marks[max(start - 1, 0)..min(end + 1, marks.size)].any(mark => mark is :letter(_))
@@ -163,16 +177,68 @@ fn find_room(marks: [Mark], column: Size, length: Size) -> Int? {
   none
 }
 
+// The whole name is there from this column on, in its brackets.
+spec fn spells(marks: [Mark], start: Int, name: [Char]) -> Bool {
+  0 <= start
+    and start + name.size + 2 <= marks.size
+    and marks[start] == :letter('[')
+    and marks[start + name.size + 1] == :letter(']')
+    and every at, letter in name { marks[start + 1 + at] == :letter(letter) }
+}
+
+// The dot's name is right beside it, and no name covers the dot itself.
+spec fn is_named(dot: Dot, rows: [List<Mark>]) -> Bool {
+  marks = rows.get(dot.row) else return false
+  dot.column < marks.size
+    and marks[dot.column] is not :letter(_)
+    and (spells(marks, dot.column + 1, dot.name)
+      or spells(marks, dot.column - dot.name.size - 2, dot.name))
+}
+
 // Returns false if there's no room.
 fn Canvas.write_name(edit self, dot: Dot) -> Bool {
+  require dot.row < @rows.size, dot.column < @width
+  spec marks = old @rows[dot.row]
+  spec right = dot.column + 1
+  spec left = dot.column - dot.name.size - 2
+  claim if is_free(marks, right, right + dot.name.size + 2) {
+    result and spells(@rows[dot.row], right, dot.name)
+  } else if is_free(marks, left, dot.column) {
+    result and spells(@rows[dot.row], left, dot.name)
+  } else {
+    not result and @rows == old @rows
+  }
+
+  claim if result { is_named(dot, @rows) }
+  claim every earlier: Dot {
+    if is_named(earlier, old @rows) { is_named(earlier, @rows) }
+  }
+
   letters = ['['] + dot.name + [']']
   start = find_room(@rows[dot.row], dot.column, letters.size) else return false
-  for at, letter in letters { @rows[dot.row][start + at] = :letter(letter) }
+  for at, letter in letters {
+    invariant @rows.size == old @rows.size and @rows[dot.row].size == marks.size
+    invariant every row in 0..@rows.size { row == dot.row or @rows[row] == (old @rows)[row] }
+    invariant every column, mark in @rows[dot.row] {
+      mark
+        == if start <= column < start + at {
+          :letter(letters[column - start])
+        } else {
+          marks[column]
+        }
+    }
+
+    @rows[dot.row][start + at] = :letter(letter)
+  }
+
   true
 }
 
 // Returns how many names were left off. Only the first dot in a character can be named.
 fn Canvas.write_names(edit self, dots: [Dot]) -> Int {
+  // Each name is written whole, beside its own dot, or is counted.
+  claim dots.count(dot => not dot.name.is_empty() and not is_named(dot, @rows)) <= result
+
   var taken = Set<(Size, Size)>(), left_off = 0
   for dot in dots {
     is_first = not taken.has((dot.column, dot.row))
@@ -186,11 +252,20 @@ fn Canvas.write_names(edit self, dots: [Dot]) -> Int {
 }
 
 fn Canvas.framed(self) -> List<Text> {
+  claim every line in result { line.char_count() == @width + 2 }
+
   border = "+{"-".repeat(@width)}+"
   var lines: List<Text> = [border]
   for row in @rows {
+    invariant every done in lines { done.char_count() == @width + 2 }
+
     var line = ""
-    for mark in row { line.push_char(mark.character()) }
+    for at, mark in row {
+      invariant line.char_count() == at
+
+      line.push_char(mark.character())
+    }
+
     lines.push("|{line}|")
   }
 
