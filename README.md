@@ -58,6 +58,35 @@ $ tmp/main sketch tmp/island.map 1/1/0 --width 48
 
 In a sketch, a shelter or a hazard covers all else in its character, and a character that has both shows `$`.
 
+`sketch --names` names each sight, shelter or hazard that's a single dot in the tile, from the string or number that the tile stores as its `name`:
+
+```
+$ tmp/main sketch tmp/island.map 0/0/0 --width 32 --names
++--------------------------------+
+|~~~~~~~~~~~~~~~~~~~~~~~~~~~~~~~~|
+|~~~~~~~~~~~~~~~~~~~~~~~~~~~~~~~~|
+|~~~~~~~~~~~~~~~~~~~~~~~~~~~~~~~~|
+|~~~~~~~~    #####  ...  !~~~~~~~|
+|~~~~~~~ ####     ###  ..!!~~~~~~|
+|~~~~~~  #  oooooo  #   .!!~~~~~~|
+|~~~~~~  # [Ridge Hut]S.   ~~~~~~|
+|~~~~~~~ #  ooooooo #     ~~~~~~~|
+|~~~~~~ #     o=o  ##^^^^^  ~~~~~|
+|~~~~~  #     *[Old Mill]^^ ~~~~~|
+|~~~~~~ #   ##  ==   ^^^^^ ~~~~~~|
+|~~~~~~~ ###  ~~=~~   ^^^ ~~~~~~~|
+|~~~~~~~~~~*[Lighthouse]~~~~~~~~~|
+|~~~~~~~~~~~~~~~~~~~~~~~~~~~~~~~~|
+|~~~~~~~~~~~~~~~~~~~~~~~~~~~~~~~~|
+|~~~~~~~~~~~~~~~~~~~~~~~~~~~~~~~~|
++--------------------------------+
+~ sea  ^ forest  o lake  = river  . trail  # road  * sight  ! hazard  S shelter
+```
+
+Dots are taken in the order that `inspect` lists them. A name goes directly right of its dot if there's room, or else directly left. There's no room where it would run past the frame, overlap or touch an earlier name in its row, or cover a shelter or a hazard. Where dots share a character, only the first can be named. If any names are left off, a line such as `no room for 3 names` follows the legend, and a greater `--width` may make room.
+
+Each Unicode code point counts as one character, so wide or combining letters can put a row out of line. A control character shows as U+FFFD.
+
 `list MAP` prints every tile with its size, and `omitted MAP TILE` covers just one tile. In both, `4/0..15/2` means columns 0 to 15 of a row. `build -` reads standard input.
 
 A build replaces an existing file only if it's empty or begins with `TOURMAP1`, as a map does, so a map that's damaged further in can be rebuilt. A link counts as the file that it leads to.
@@ -152,7 +181,12 @@ Proved of every build that finishes, at every zoom. The first five are in src/pr
 
 These proofs stop at the encoders. They show that the file holds what the encoders made of the right tiles, index and omitted ids, but not that those bytes read back. Nor do they show that a build finishes. Reading a map is only tested, apart from the index's check of its tiles' bounds, and the lookups of a tile's entry and of its omitted ids.
 
-Proved of a sketch: **nothing hides a shelter or a hazard.** Once one is marked in a character, that character is its own symbol or `$`, whatever else is drawn. Which characters a shape marks, the printing of them and the legend are only tested.
+Proved of a sketch:
+- **Nothing hides a shelter or a hazard.** Once one is marked in a character, that character is its own symbol or `$`, whatever else is drawn or named.
+- **A name is written whole, beside its own dot, or is counted as having no room.** No later name spoils it or covers its dot. A name that's tried goes right if there's room, or else left, and otherwise changes nothing.
+- **Every row keeps its number of characters,** whatever the names.
+
+Which characters a shape marks, the printing of them and the legend are only tested. So are finding the dots and their names, which of them are tried and in what order, and that the count of names with no room isn't too high.
 
 Only tested, mostly on generated shapes and maps:
 - A line or an outline takes its bends in order, and once cut, stays within a unit of its course between them.
