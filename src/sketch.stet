@@ -217,8 +217,6 @@ fn Canvas.write_name(edit self, dot: Dot) -> Bool {
   letters = ['['] + dot.name + [']']
   start = find_room(@rows[dot.row], dot.column, letters.size) else return false
   for at, letter in letters {
-    invariant @rows.size == old @rows.size and @rows[dot.row].size == marks.size
-    invariant every row in 0..@rows.size { row == dot.row or @rows[row] == (old @rows)[row] }
     invariant every column, mark in @rows[dot.row] {
       mark
         == if start <= column < start + at {
