@@ -168,30 +168,34 @@ The first bad line stops the build, with `rules line N:` and the reason.
 ## What's proved, and what's tested
 
 Proved of every build that finishes, at every zoom. The first five are in src/promises.stet.
-- **From its first zoom on, no road or river has a gap.** A line's stretches form one unbroken route from its start to its end, each within its own tile. Every stretch is in the map, unless its tile lists the line as left out. The route goes through each bend of the simplified line, and that line is within the tolerance of every point that was put in, once those are rounded to the zoom's grid. A road, a trail or a river that's an area has such a route around each ring, as lines or as what's judged to be the edge of its fill. A lake, a forest or a sea may lose the parts that are too thin to fill.
-- **No shelter or hazard is lost.** Whatever the rules, the limit and the tolerance, its point, its line or each ring's outline has such a route, with no tolerance, and all of it is in the map with all the feature's properties. A stretch of an outline is there as a line, or else was judged to be the edge of the tile's fill. That judgment is only tested.
-- **Nothing vanishes.** From its first zoom on, every feature is in some tile, or is listed as left out of one. Each tile holds or lists all that was cut into it, and nothing else.
-- **A feature is held back just until its first zoom.** Before that, no tile holds or lists it. From then on, every tile that it's cut into does. Its first zoom, and each property's, is the one that the first matching rule gives, and a tile has just the properties that are due, in their order.
-- **No rule touches the deepest zoom.** Whatever the rules, each of its tiles is thinned from the same features, with all their properties. That thinning then gives the same bytes and the same list is only tested.
+- **No road, trail or river has a gap,** from its first zoom on, except in a tile that lists it as left out. A line leaves each tile at the very point where it enters the next. It goes through each bend of a simplified line, which is within the tolerance of every point that was put in, once those are rounded to the zoom's grid. The same holds for the outline of one that's an area.
+- **No shelter or hazard is lost.** Whatever the rules, the limit and the tolerance, its point, its whole line or its whole outline is in the map, with all its properties. It's only rounded to the zoom's grid.
+- **No feature vanishes altogether.** From its first zoom on, each is in some tile, or is listed as left out of one. But the area of a lake, a forest, a sea or a sight may lose the parts that are too thin or small to fill, and those aren't listed.
+- **A feature is held back just until its first zoom.** Before that, no tile holds or lists it. From then on, each tile that gets a piece of it does one or the other, and no other tile does. The first matching rule decides its first zoom, and each property's. A tile stores just the properties that are due, in their order.
+- **No rule touches the deepest zoom.** Whatever the rules, each tile there starts with the same features and all their properties. That the size limit then drops the same ones and gives the same bytes is only tested.
 - **Less important features go first.** Apart from shelters and hazards, nothing stays in a tile while something more important is dropped. Nothing goes from a tile that fits, and a thinned tile wouldn't fit with the most important of its dropped features put back.
-- **An oversized tile is reported.** It has only shelters and hazards left. Once the map is saved, a warning gives that tile's place and size, no other tile gets one, and the build's code is 4 if there's a warning and 0 if there isn't.
-- **Identical tiles are stored once.** No tile has two entries in the index, and each entry leads to its own tile's bytes in the file. Identical here means byte for byte.
-- The program changes no file, except by saving the map that it has just built from all that it read, with a feature for each line that isn't blank. No map is made from no features.
-- **Only a map is replaced.** Between building the map and saving it, the build looked at `--out`, and found no regular file, an empty one or one that begins with `TOURMAP1`. What another program writes there during the save itself can still be lost.
+- **An oversized tile is reported.** It has only shelters and hazards left. Once the map is saved, a warning is made with that tile's place and size, and none for any other tile. The build's code is 4 if there's a warning, and 0 if there isn't. Printing the warnings and exiting with that code are only tested.
+- **Tiles with the same bytes are stored once.** The index has at most one entry for a tile, which leads to that tile's own bytes. That tiles of open sea come out with the same bytes isn't proved.
+- **A build saves only the map that it has just made,** and nothing else changes a file. The map is made from all of the input, with a feature for each line that isn't blank, and never from no features.
+- **Only a map is replaced.** Just before saving, the build looks at `--out`, and goes on only if it finds no regular file, an empty one or one that begins with `TOURMAP1`. What another program writes there during the save itself can still be lost.
 
-These proofs stop at the encoders. They show that the file holds what the encoders made of the right tiles, index and omitted ids, but not that those bytes read back. Nor do they show that a build finishes. Reading a map is only tested, apart from the index's check of its tiles' bounds, and the lookups of a tile's entry and of its omitted ids.
+These proofs share four gaps:
+- **Reading the input.** They start from the features and rules as they were read. Splitting a file into lines, and understanding each line, are only tested.
+- **Filling areas.** Which ground an area fills is only tested, even for a hazard. A part of an outline counts as being in the map if it's stored as a line, or if the program judges it to be the edge of the fill. That judgment is only tested too.
+- **Reading the map.** They show that the right tiles, index and ids of dropped features are encoded and saved, but not that those bytes read back. Of reading, only the index's check of its tiles' bounds is proved, and looking up a tile's entry and its dropped ids.
+- **Finishing.** They don't show that a build finishes.
 
 Proved of a sketch:
 - **Nothing hides a shelter or a hazard.** Once one is marked in a character, that character is its own symbol or `$`, whatever else is drawn or named.
 - **A name is written whole, beside its own dot, or is counted as having no room.** No later name spoils it or covers its dot. A name that's tried goes right if there's room, or else left, and otherwise changes nothing.
 - **Every row keeps its number of characters,** whatever the names.
 
-Which characters a shape marks, the printing of them and the legend are only tested. So are finding the dots and their names, which of them are tried and in what order, and that the count of names with no room isn't too high.
+The rest of a sketch is only tested: which characters a shape marks, finding the dots and their names, which names are tried and in what order, that the count of names with no room isn't too high, and printing the picture, the legend and that count.
 
 Only tested, mostly on generated shapes and maps:
 - A line or an outline takes its bends in order, and once cut, stays within a unit of its course between them.
 - Away from its shore, an area fills the same places in the map as in the input, holes included. An outline is left undrawn only where filled ground lies along it, and an area that fills nothing becomes a line or a dot.
-- Tiles that an area wholly covers draw it alike, so that open sea is shared, and cutting an area takes time for its shore and not for its open water.
+- Tiles that an area wholly covers draw it alike, so that open sea is shared, and cutting an area takes time for its shore and not for its open water. Sharing is known to fail along some seams between rings that lie side by side, as REVIEWS.md shows.
 - A feature that's in the map draws something. No feature is in a tile twice, and the order of the input doesn't change the map.
 - Tiles, the index and the list of what was left out read back as written, and damage is refused. A second reader, written from FORMAT.md, checks the promises and the fills again on a map of 20,000 features, and compares it with one that's built with rules.
 - A crash or a failing disk leaves the old map or the new one, and a build doesn't write over its input. It does replace an empty file or a damaged map.
