@@ -68,3 +68,15 @@ test "a nested property and a repeated id are refused" {
   line = road_with(`"point":[0,0]`)
   expect refusal("{line}\n\n{line}") == "3: id 1 is already used on line 1"
 }
+
+test "half of a surrogate pair is refused, in a string or a key" {
+  half = each(`"a\ud800b"`, `"\ud83d"`, `"\uDE00"`, `"\ude00\ud83d"`, `"\\\ud800"`)
+  properties = each("\{\"name\":{half}}", "\{{half}:1}")
+  expect refusal("\n" + road_with(`"point":[0,0],"properties":` + properties))
+    == "2: has half of a surrogate pair"
+}
+
+test "a whole pair, a real U+FFFD and an escaped backslash are read as they're written" {
+  source = road_with(`"point":[0,0],"properties":{"name":"\ud83d\ude00 \ufffd � \\ud800"}`)
+  expect parse(source)[0].label().name == `😀 � � \ud800`
+}

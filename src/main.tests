@@ -330,6 +330,17 @@ test "a name can't control the terminal" with scenarios {
   })
 }
 
+test "a broken name stops the build" with scenarios {
+  with_tool(() => {
+    sight = `"kind":"sight","importance":1,"point":[1,1],"properties":{"name":`
+    whole = `{"id":1,` + sight + `"\ud83d\ude00 \ufffd \\ud800"}}`
+    broken = `{"id":2,` + sight + `"a\ud800b"}}`
+    expect run_command("build - -o map", input: "{whole}\n{broken}\n")
+      == refused(1, "line 2: has half of a surrogate pair")
+    expect read_file_bytes("map") is none
+  })
+}
+
 test "reads standard input" with scenarios {
   with_map(1000, () => {
     _ = run_command("build - -o piped --max-zoom 1 --tile-size 16 --limit 1000", input: bay)

@@ -63,3 +63,10 @@ test "a bad condition or list of properties is refused" {
   expect refusal(`{"from":1,"properties":"*"}`) == `1: "properties": must be a list`
   expect refusal(`{"from":1,"properties":[1]}`) == `1: "properties[0]": must be a string`
 }
+
+test "half of a surrogate pair is refused, in a string or a key" {
+  field = each(`"where":{"a":"\ud800"}`, `"where":{"\udc00":1}`, `"properties":["a\ud800b"]`)
+  expect refusal(`{"from":1,` + field + "}") == `1: "*": has half of a surrogate pair`
+  expect parse(`{"from":1,"properties":["\ud83d\ude00 \ufffd \\ud800"]}`)[0].properties
+    == [`😀 � \ud800`]
+}
