@@ -107,6 +107,8 @@ One JSON object on each line, as in examples/island.jsonl:
 
 Coordinates are whole numbers within a billion of zero. x grows to the east, and y to the south.
 
+A line with half of a surrogate pair in any string or key, such as `"a\ud800b"`, is refused, here or in the rules.
+
 An input with no features is refused, even if it has blank lines or a byte-order mark. So a command that feeds `build -` and prints nothing leaves the old map as it was.
 
 Give a sea as one feature, with as many rings as it needs. They may lie side by side. A tile holds its features' ids, so separate seas share no tiles, and a sea that's split into many features takes far more room.

@@ -46,6 +46,11 @@ pub fn value_of(tree: json.Tree) -> Value? {
 }
 
 fn parse_line(line: [u8], number: Int) -> Feature {
+  // The decoder would read it as U+FFFD.
+  if json.has_lone_surrogate(line) {
+    fail BadLine { number, reason: "has half of a surrogate pair" }
+  }
+
   record = json.decode<Record>(line) catch e { fail BadLine { number, reason: "{e}" } }
   if record.unknown.value.keys().first() is some(name) {
     fail BadLine { number, reason: "{json.quote(name)} isn't a known field" }
