@@ -1,7 +1,7 @@
 # Notes
 
 ## Open questions for the owner
-- May a name in a sketch cover a shelter or a hazard? The ticket for `--names` puts a name "in place of the characters that were there", but rule 9 says that nothing hides one. Rule 9 is kept: there's no room for a name over an `S`, a `!` or a `$`. The price is that a dot well inside a hazard's or a shelter's area isn't named, and is counted as having no room.
+None.
 
 ## Rules that must always hold
 1. A road that crosses between two tiles meets their common edge at the same point in both.
@@ -21,7 +21,8 @@
 
 ## Other rules
 - A point on a tile's edge, or a line along it, is in the tile to the east or south. A line that only touches an edge stays in its own tile, and one through a corner goes straight to the opposite tile.
-- Zooming out rounds coordinates down, so a point is always in the tile that covers its true place. A crossing is rounded to the nearest unit.
+- Zooming out rounds coordinates down, so a point is always in the tile that covers its true place.
+- A cut line stays within a unit of its course. So one that runs that close to a tile's edge may cross elsewhere along it, or lie in the neighbouring tile.
 - Of two features that are equally important, the one with the higher id is dropped first. The order of the input's lines doesn't change the map.
 - Dropping goes strictly by importance, even if that leaves room unused. So one very large feature can empty a tile of all that ranks below it, apart from shelters and hazards.
 - A road that's dropped from one tile stays in its neighbours, and ends at the crowded tile's edge.
@@ -41,5 +42,6 @@
 - A sketch's legend names each kind that's in the tile, even one that's covered. It ends with `$ shelter and hazard` just when the picture has a `$` that isn't part of a name.
 - Whether a feature is a single dot goes by what the tile stores. So a line or an area that has shrunk to one point at that zoom is named, even if each of its rings left a dot there.
 - Of the sights, shelters and hazards whose dots share a character, the first keeps the others from being named even if it has no name itself.
+- A name never covers a shelter or a hazard, so a dot well inside a hazard's or a shelter's area isn't named, and is counted as having no room.
 - A name may cover another sight's dot. That sight's name is then counted as having no room.
 - A direction mark or a line separator in a name shows as U+FFFD, as a control character does. The count of names with no room has commas, as in `1,000`.
