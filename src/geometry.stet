@@ -23,6 +23,26 @@ pub fn sides(ring: Ring) -> List<(Point, Point)> {
   List.filled_by(ring.size, at => (ring[at], ring[(at + 1) % ring.size]))
 }
 
+// A side of an area, with the position of its ring.
+pub data Side { from: Point, to: Point, ring: Size }
+
+// The sides in order, apart from those with no length.
+pub fn sides_of_area(rings: [Ring]) -> List<Side> {
+  var all = List<Side>()
+  for ring, corners in rings {
+    for (from, to) in sides(corners) {
+      if from != to { all.push(Side { from, to, ring }) }
+    }
+  }
+
+  all
+}
+
+// Positive if the point is to the right of the line, 0 if it's on it, and negative to the left.
+pub fn cross(from: Point, to: Point, point: Point) -> Int {
+  (to.x - from.x) * (point.y - from.y) - (to.y - from.y) * (point.x - from.x)
+}
+
 // The whole number that's nearest to `part / whole` of the way from start to end. A half rounds up,
 // so the answer is the same from either end.
 pub fn interpolate(start: Coordinate, end: Coordinate, part: Int, whole: Int) -> Coordinate {

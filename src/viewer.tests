@@ -50,6 +50,8 @@ fn is_filled(sides: [Segment], spot: Spot) -> Bool {
   crossed % 2 == 1
 }
 
+pub fn fills(rings: [Ring], spot: Spot) -> Bool { is_filled(sides_of(rings), spot) }
+
 // Puts a tile's shape in its place on the zoom level's grid, beside those of the other tiles.
 pub fn add_tile(edit whole: Shape, part: Shape, column: Int, row: Int, size: Int) {
   for ring in part.rings { whole.rings.push(moved(ring, column * size, row * size)) }

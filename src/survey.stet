@@ -1,0 +1,103 @@
+// Walks across an area, and says which of its rings enclose each part of the way. The walk keeps a
+// hair east of the grid, and far less than a hair south, so it's never on a side or at a corner.
+import ./bounds { Bounds }
+import ./geometry { Point, Side, cross, max_coordinate }
+
+// Sides that are near each other, so that a walk can pass by all of them at once.
+type Cluster { bounds: Bounds, sides: List<Side> = [], halves: List<Cluster> = [] }
+
+const few_sides = 8
+
+fn middle(side: Side) -> Point {
+  Point { x: (side.from.x + side.to.x) / 2, y: (side.from.y + side.to.y) / 2 }
+}
+
+// Each split halves the room that the sides' middles take, so there are at most 64 levels.
+fn Cluster.of(take sides: List<Side>) -> Cluster {
+  bounds = Bounds.of(sides.flat_map(side => [side.from, side.to]))
+  middles = Bounds.of(sides.map(middle))
+  if sides.size <= few_sides or middles.extent() == 0 { return Cluster { bounds, sides } }
+
+  var first = List<Side>(), second = List<Side>()
+  for side in take sides {
+    if middles.has_in_first_half(middle(side)) { first.push(side) } else { second.push(side) }
+  }
+
+  Cluster { bounds, halves: [Cluster.of(first), Cluster.of(second)] }
+}
+
+// Visits each side that the segment meets, and perhaps some others.
+fn Cluster.each_near(self, from: Point, to: Point, visit: fn(Side)) {
+  if not @bounds.meets(from, to) { return }
+  for side in @sides { visit(side) }
+  for half in @halves { half.each_near(from, to, visit) }
+}
+
+// Which side of a line a point is on, once the point is nudged to the south-east by 1, or to the
+// north-west by -1.
+fn is_right_of(from: Point, to: Point, point: Point, nudge: Int) -> Bool {
+  (cross(from, to, point), nudge * (from.y - to.y), nudge * (to.x - from.x)) > (0, 0, 0)
+}
+
+// How far along a walk something is, as an exact fraction.
+data Share { part: Int, whole: Int }
+
+fn Share.is_before(self, other: Share) -> Bool {
+  i128(@part) * other.whole < i128(other.part) * @whole
+}
+
+fn Share.nearest_point(self, from: Point, to: Point) -> Point {
+  (some(east), some(south)) = (
+    (to.x - from.x).mul_div(@part, @whole, :half_even),
+    (to.y - from.y).mul_div(@part, @whole, :half_even),
+  ) else panic("a share is from 0 to 1")
+  Point { x: from.x + east, y: from.y + south }
+}
+
+fn crossing(from: Point, to: Point, side: Side) -> Share? {
+  if is_right_of(side.from, side.to, from, 1) == is_right_of(side.from, side.to, to, 1)
+      or is_right_of(from, to, side.from, -1) == is_right_of(from, to, side.to, -1) {
+    return none
+  }
+
+  (before, after) = (cross(side.from, side.to, from).abs(), cross(side.from, side.to, to).abs())
+  Share { part: before, whole: before + after }
+}
+
+pub type Surveyor { sides: Cluster, place: Point, enclosing: Set<Size> }
+
+// The sides have to make closed loops. Nothing encloses the place where the surveyor starts.
+pub fn Surveyor.of(take sides: List<Side>) -> Surveyor {
+  Surveyor { sides: Cluster.of(sides), place: Point { x: max_coordinate, y: 0 }, enclosing: Set() }
+}
+
+fn toggle(edit rings: Set<Size>, ring: Size) {
+  if not rings.add(ring) { rings.swap_remove(ring) }
+}
+
+// Visits the parts between crossings in order, each with the rings that enclose it. A part's ends
+// are rounded to the grid. It's quickest if each walk starts near the end of the last.
+pub fn Surveyor.walk(edit self, from: Point, to: Point, visit: fn(Point, Point, Set<Size>)) {
+  @sides.each_near(@place, from, side => {
+    if crossing(@place, from, side) is not none { toggle(edit @enclosing, side.ring) }
+  })
+
+  var crossings = List<(Share, Size)>()
+  @sides.each_near(from, to, side => {
+    if crossing(from, to, side) is some(share) { crossings.push((share, side.ring)) }
+  })
+
+  crossings.sort_with((a, b) => a.0.is_before(b.0))
+  var done = Share { part: 0, whole: 1 }
+  for (share, ring) in crossings {
+    if done.is_before(share) {
+      visit(done.nearest_point(from, to), share.nearest_point(from, to), @enclosing)
+    }
+
+    toggle(edit @enclosing, ring)
+    done = share
+  }
+
+  if done.part < done.whole { visit(done.nearest_point(from, to), to, @enclosing) }
+  @place = to
+}
