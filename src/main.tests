@@ -301,6 +301,48 @@ test "zoomed out, a river keeps its narrow channel, and a lake doesn't" with sce
   })
 }
 
+// Each of these has an area whose rings lie side by side.
+const strips: [u8] = embed "../test/strips.jsonl"
+const range: [u8] = embed "../test/range.jsonl"
+const crack: [u8] = embed "../test/crack.jsonl"
+const ocean: [u8] = embed "../test/ocean.jsonl"
+
+test "a sea made of narrow strips loses no ground" with scenarios {
+  with_tool(() => {
+    expect run_command("build - -o map --max-zoom 0 --tile-size 4", input: strips)
+      == printed("wrote 72 bytes: 4 tiles at zooms 0 to 0, stored as 1 distinct")
+  })
+}
+
+test "a hazard's seam isn't drawn, and doesn't push out a road" with scenarios {
+  with_tool(() => {
+    expect run_command("build - -o map --max-zoom 0 --tile-size 8 --limit 30", input: range)
+      == printed("wrote 345 bytes: 9 tiles at zooms 0 to 0, stored as 9 distinct")
+    expect run_command("inspect map 0/1/1") == printed("""
+      0/1/1: 30 bytes, stored as #4
+      pool: []
+      hazard 1, importance 3
+        move 0,0 line 8,0 8,8 0,8 close
+      road 2, importance 99
+        move 0,2 line 8,2
+      """)
+  })
+}
+
+test "open sea doesn't crack along a bent seam" with scenarios {
+  with_tool(() => {
+    expect run_command("build - -o map --max-zoom 0 --tile-size 64", input: crack)
+      == printed("wrote 79 bytes: 9 tiles at zooms 0 to 0, stored as 1 distinct")
+  })
+}
+
+test "open sea doesn't crack where two rings meet along the side of a third" with scenarios {
+  with_tool(() => {
+    expect run_command("build - -o map", input: ocean)
+      == printed("wrote 3187 bytes: 87,296 tiles at zooms 0 to 4, stored as 1 distinct")
+  })
+}
+
 test "lists what was left out, of every tile or of one" with scenarios {
   with_map(90, () => {
     expect run_command("omitted map") == printed("""
