@@ -5,7 +5,7 @@ import ./features { Kind, Label, Property, Value }
 import ./geometry { Point, Shape }
 import ./grid { Cell }
 import ./rules { Rule }
-import ./samples { Near, near_points }
+import ./samples { Near, Patchwork, near_points }
 import ./schedule { Schedule }
 import ./sketch
 import ./thinning { SizeLimit }
@@ -141,6 +141,41 @@ test "at every zoom, each feature fills and draws what was put in" (scene: Scene
   for _, found in tiles {
     for part in found.contents {
       expect part == Feature { ..sources[part.id], shape: part.shape }
+    }
+  }
+}
+
+fn area_of(kind: Kind, rings: [geometry.Ring]) -> Feature {
+  Feature { id: 0, kind, importance: 0, shape: Shape { rings } }
+}
+
+test "however an area is split into rings, its map is as for one ring" (
+  kind: Kind,
+  patchwork: Patchwork,
+) {
+  settings = Settings { max_zoom, tile_size: size, tolerance: each(0, 1, 5), limit: no_limit }
+  split = Patchwork { ..patchwork, gaps: [] }.rings()
+  whole = patchwork.ring([(0, 0), (4, 0), (4, 4), (0, 4)])
+  expect map_bytes([area_of(kind, split)], settings)
+    == map_bytes([area_of(kind, [whole])], settings)
+}
+
+// The extra rings cross the seams, so that parts of those have blank ground on both sides.
+test "at every zoom, an area shows its true outline and nothing of its seams" (
+  kind: Kind,
+  patchwork: Patchwork,
+  extra: FewPairs?,
+) {
+  var rings = patchwork.rings()
+  if extra is some(pairs) { rings.push(near_points(pairs)) }
+  tiles = read_back([area_of(kind, rings)], no_limit)
+  for zoom in 0..=max_zoom {
+    // Rounding down to a zoom's grid moves a corner by less than a unit each way.
+    margin = margin_for(kind) + if zoom == max_zoom { 0.0 } else { 1.42 }
+    (area, drawn) = (viewer.Area.of(rings, 1 << (max_zoom - zoom)), drawn_at_zoom(tiles, 0, zoom))
+    expect area.blemishes(drawn, margin) == []
+    if kind is :shelter | :hazard | :road | :trail | :river {
+      expect area.lost_outline(drawn, margin) == []
     }
   }
 }

@@ -27,3 +27,53 @@ pub fn distance_to_segment(point: Point, a: Point, b: Point) -> F64 {
   share = if a == b { 0.0 } else { ((x * dx + y * dy) / (dx * dx + dy * dy)).clamp(0.0, 1.0) }
   ((x - share * dx).powi(2) + (y - share * dy).powi(2)).sqrt()
 }
+
+// Four columns and four rows of cells, which may be narrow, slanted or missing, as rings that lie
+// side by side. Where a row is one ring, the corners along its seams don't match.
+pub data Patchwork {
+  width: Length,
+  height: Length,
+  slant: Coarse,
+  rows: [Cutting; 4],
+  gaps: Gaps,
+  flips: u32,  // Each bit turns a ring the other way.
+}
+
+pub type Length = Int where 1 <= it <= 9
+pub type Cutting = whole | cells | triangles
+pub type Gaps = List<(Coarse, Coarse)> where it.size <= 4
+
+pub fn Patchwork.ring(self, corners: [(Int, Int)]) -> Ring {
+  corners.map(((column, row)) => {
+    Point { x: column * @width + row * @slant - 9, y: row * @height - 9 }
+  })
+}
+
+// The first ring starts at the north-west corner, unless that's missing.
+pub fn Patchwork.rings(self) -> List<Ring> {
+  var rings = List<Ring>()
+  for top, cutting in @rows {
+    bottom = top + 1
+    if cutting is :whole {
+      rings.push(@ring([(0, top), (4, top), (4, bottom), (0, bottom)]))
+      continue
+    }
+
+    for left in 0..4 {
+      right = left + 1
+      if @gaps.has((left, top)) { continue }
+      if cutting is :cells {
+        rings.push(@ring([(left, top), (right, top), (right, bottom), (left, bottom)]))
+      } else {
+        rings.push(@ring([(left, top), (right, top), (right, bottom)]))
+        rings.push(@ring([(right, bottom), (left, bottom), (left, top)]))
+      }
+    }
+  }
+
+  for at in 1..rings.size {
+    if ((@flips >> at) & 1) == 1 { rings[at].reverse() }
+  }
+
+  rings
+}

@@ -124,3 +124,76 @@ pub fn missing(source: Shape, drawn: Shape, margin: F64) -> List<Spot> {
     not is_near(shown, spot, margin) and not is_filled(sides, spot)
   })
 }
+
+// How far along this segment another's line meets it, or that one's end is if they're parallel.
+fn Segment.meeting(self, other: Segment) -> F64 {
+  (dx, dy) = (@to.x - @from.x, @to.y - @from.y)
+  (ex, ey) = (other.to.x - other.from.x, other.to.y - other.from.y)
+  (x, y) = (other.to.x - @from.x, other.to.y - @from.y)
+  if dx * ey == dy * ex { return (x * dx + y * dy) / (dx * dx + dy * dy) }
+  (x * ey - y * ex) / (dx * ey - dy * ex)
+}
+
+// Splits a side wherever the ground beside it might change.
+fn Segment.parts_between(self, sides: [Segment]) -> List<Segment> {
+  if @from == @to { return [] }
+  var shares = sides.map(side => @meeting(side)).filter(share => 0.0 < share < 1.0) + [0.0, 1.0]
+  shares.sort_by(share => share)
+  shares.dedup_by(share => (share * 1e9).round())
+  List.filled_by(shares.size - 1, at => Segment { from: @at(shares[at]), to: @at(shares[at + 1]) })
+}
+
+fn Segment.is_seam(self, sides: [Segment]) -> Bool {
+  is_filled(sides, @at(0.318309).nudged(1.0)) and is_filled(sides, @at(0.318309).nudged(-1.0))
+}
+
+// No side runs in this direction.
+fn Spot.nudged(self, way: F64) -> Spot { Spot { x: @x + way * 1e-8, y: @y + way * 0.707107e-8 } }
+
+// An area's sides, sorted into its seams, which have filled ground on both sides, and the rest.
+pub type Area { sides: List<Segment>, seams: List<Segment>, outline: List<Segment> }
+
+// The area is shrunk by the scale, with no rounding.
+pub fn Area.of(rings: [Ring], scale: Int = 1) -> Area {
+  var area = Area { sides: [], seams: [], outline: [] }
+  sides = sides_of(rings)
+  for side in sides {
+    area.sides.push(side.shrunk(scale))
+    for part in side.parts_between(sides) {
+      edit list = if part.is_seam(sides) { area.seams } else { area.outline }
+      list.push(part.shrunk(scale))
+    }
+  }
+
+  dots = rings.filter(ring => ring.all(corner => corner == ring[0]))
+  area.outline.extend(sides_of(dots).map(dot => dot.shrunk(scale)))
+  area
+}
+
+fn Segment.shrunk(self, scale: Int) -> Segment {
+  Segment {
+    from: Spot { x: @from.x / F64(scale), y: @from.y / F64(scale) },
+    to: Spot { x: @to.x / F64(scale), y: @to.y / F64(scale) },
+  }
+}
+
+pub fn Area.has_seam(self) -> Bool { not @seams.is_empty() }
+
+// The places beyond the margin of the true outline that have a line or a shore, or that are beside
+// a side and are wrongly filled or blank.
+pub fn Area.blemishes(self, drawn: Shape, margin: F64) -> List<Spot> {
+  sides = sides_of(drawn.rings)
+  misfilled = (@seams + @outline).map(part => part.at(0.318309).nudged(1.0)).filter(spot => {
+    is_filled(@sides, spot) != is_filled(sides, spot)
+  })
+
+  (misfilled + spots_along(lines_of(drawn) + real_shore(sides))).filter(spot => {
+    not is_near(@outline, spot, margin)
+  })
+}
+
+// The places on the true outline that have no line or shore within the margin.
+pub fn Area.lost_outline(self, drawn: Shape, margin: F64) -> List<Spot> {
+  shown = lines_of(drawn) + real_shore(sides_of(drawn.rings))
+  spots_along(@outline).filter(spot => not is_near(shown, spot, margin))
+}
