@@ -71,12 +71,23 @@ pub fn Surveyor.of(take sides: List<Side>) -> Surveyor {
   Surveyor { sides: Cluster.of(sides), place: Point { x: max_coordinate, y: 0 }, enclosing: Set() }
 }
 
+// Sorting walks by this keeps the way between them short. It interleaves the coordinates' bits.
+pub fn walking_order(start: Point) -> Int {
+  (x, y) = (start.x + max_coordinate, start.y + max_coordinate)
+  var order = 0
+  for bit in 0..31 {
+    order |= ((x & (1 << bit)) << bit) | ((y & (1 << bit)) << (bit + 1))
+  }
+
+  order
+}
+
 fn toggle(edit rings: Set<Size>, ring: Size) {
   if not rings.add(ring) { rings.swap_remove(ring) }
 }
 
 // Visits the parts between crossings in order, each with the rings that enclose it. A part's ends
-// are rounded to the grid. It's quickest if each walk starts near the end of the last.
+// are rounded to the grid.
 pub fn Surveyor.walk(edit self, from: Point, to: Point, visit: fn(Point, Point, Set<Size>)) {
   @sides.each_near(@place, from, side => {
     if crossing(@place, from, side) is not none { toggle(edit @enclosing, side.ring) }
