@@ -18,6 +18,8 @@ None.
 12. Before its first zoom, a feature is in no tile, and isn't listed as left out. From that zoom on, every tile that it reaches shows it or lists it as left out.
 13. In a sketch with names, a name is written whole, beside its own dot, or is counted as having no room.
 14. Every row of a sketch keeps its number of characters, whatever the names.
+15. Splitting an area into side-by-side rings costs no ground, and draws nothing along the seams.
+16. No part of a shelter's, a hazard's or a river's true outline is lost. That's all of its sides, less its seams.
 
 ## Other rules
 - A point on a tile's edge, or a line along it, is in the tile to the east or south. A line that only touches an edge stays in its own tile, and one through a corner goes straight to the opposite tile.
@@ -30,6 +32,8 @@ None.
 - Tiles keep their features' ids, so separate seas share no tiles.
 - An area with nothing left to fill, as when its hole rounds to its outline, becomes a line or a dot.
 - Where only a part of a road, a trail, a river, a shelter or a hazard is too thin to fill, it stays, as a line. The rest of that stretch of outline is stored with it, which can double the feature's bytes in that tile. A thin part of any other area is simplified away, and isn't listed as left out.
+- Where a seam ended along a straight shore, the outline has no corner.
+- Where a hole crosses the join between two rings, or two holes lie side by side, that stretch has blank ground on both sides and isn't a seam. It's a thin part, so a hazard or a river has a line there. Where it meets a seam, its end is rounded to the nearest unit.
 - A tile that loses all of its features is still in the map, and is empty. One that nothing reaches isn't, and asking for it is an error.
 - The size limit counts a tile's own bytes, and not the index or the list of what was left out.
 - The first bad line of the input stops the build. Unknown fields and repeated ids are bad, and blank lines are skipped.

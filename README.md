@@ -111,7 +111,9 @@ A line with half of a surrogate pair in any string or key, such as `"a\ud800b"`,
 
 An input with no features is refused, even if it has blank lines or a byte-order mark. So a command that feeds `build -` and prints nothing leaves the old map as it was.
 
-Give a sea as one feature, with as many rings as it needs. They may lie side by side. A tile holds its features' ids, so separate seas share no tiles, and a sea that's split into many features takes far more room.
+The rings of any area may lie side by side. A *seam* is a stretch where its sides lie exactly on one another, with its own filled ground on both sides, whether or not their corners match. A seam is no part of the outline: it isn't drawn, takes no room and loses no ground. Rings that only nearly meet aren't joined, and nor are separate features. A stretch with blank ground on both sides, such as a spike, isn't a seam, so a hazard's or a river's still shows.
+
+Give a sea as one feature, with as many rings as it needs. A tile holds its features' ids, so separate seas share no tiles, and a sea that's split into many features takes far more room.
 
 ## Zooms and tiles
 

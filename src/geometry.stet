@@ -14,6 +14,7 @@ pub type Stroke = List<Point> where it.size >= 1
 pub type Ring = List<Point> where it.size >= 1
 
 // A place is filled if it's inside an odd number of the rings, so a ring within another is a hole.
+// An area's strokes are parts of its outline that have blank ground on both sides.
 pub data Shape { rings: List<Ring> = [], strokes: List<Stroke> = [] }
 
 // The stroke that goes once around a ring.

@@ -226,8 +226,13 @@ pub fn cut(
 
   // A shortcut could take a hazard out of a tile that it reaches, so it gets no tolerance.
   leeway = if feature.kind.is_essential { 0 } else { tolerance }
-  shape = simplify.for_zoom(feature.shape, halvings, leeway)
+  var shape = simplify.for_zoom(feature.shape, halvings, leeway)
   if feature.kind.keeps_thin_parts { return cut_shape(with_outlines(shape), size) }
+  if shape.rings.is_empty() { return cut_shape(shape, size) }
+
+  // An area's strokes are thin parts, so they only show if nothing is filled.
+  thin_parts = replace(edit shape.strokes, [])
   pieces = cut_shape(shape, size)
-  if pieces.is_empty() { cut_shape(with_outlines(shape), size) } else { pieces }
+  if not pieces.is_empty() { return pieces }
+  cut_shape(with_outlines(Shape { ..shape, strokes: thin_parts }), size)
 }

@@ -3,8 +3,9 @@ import ./features { Feature, Property }
 import ./geometry { Shape }
 import ./index { Zoom }
 import ./rules { Rule }
+import ./seams
 
-// A feature of the input, with its first zoom and that of each of its properties.
+// A feature of the input, less its seams, with its first zoom and that of each of its properties.
 pub type Source {
   pub readonly feature: Feature,
   pub readonly first_zoom: Zoom,
@@ -144,7 +145,7 @@ pub spec fn is_schedule_of(
   max_zoom: Zoom,
 ) -> Bool {
   sources.size == parsed.size and every at, source in sources {
-    source.feature == parsed[at] and source.obeys(all_rules, max_zoom)
+    source.feature == seams.remove(parsed[at]) and source.obeys(all_rules, max_zoom)
   }
 }
 
@@ -154,7 +155,7 @@ pub fn Schedule.of(take parsed: List<Feature>, all_rules: [Rule], max_zoom: Zoom
   var sources = List<Source>(), counts = List.filled(all_rules.size, 0)
   sources.reserve(parsed.size)
   for feature in take parsed {
-    sources.push(Source.of(feature, all_rules, max_zoom, edit counts))
+    sources.push(Source.of(seams.remove(feature), all_rules, max_zoom, edit counts))
   }
 
   Schedule { sources, counts }

@@ -3,14 +3,14 @@
 import ./geometry { Point, Ring, Stroke }
 
 // Three numbers that identify a straight line, and then a position along it.
-type Mark = (Int, Int, Int, Int)
+pub type Mark = (Int, Int, Int, Int)
 
 // The marks are sorted, and the shore runs from the first to the second, from the third to the
 // fourth, and so on.
 pub type Shore { marks: List<Mark> }
 
 // The two ends of a side, with the lower first.
-fn ends_of(a: Point, b: Point) -> (Mark, Mark) {
+pub fn ends_of(a: Point, b: Point) -> (Mark, Mark) {
   require a != b
 
   (from, to) = if (a.x, a.y) < (b.x, b.y) { (a, b) } else { (b, a) }

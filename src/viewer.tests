@@ -183,9 +183,9 @@ pub fn Area.has_seam(self) -> Bool { not @seams.is_empty() }
 // a side and are wrongly filled or blank.
 pub fn Area.blemishes(self, drawn: Shape, margin: F64) -> List<Spot> {
   sides = sides_of(drawn.rings)
-  misfilled = (@seams + @outline).map(part => part.at(0.318309).nudged(1.0)).filter(spot => {
-    is_filled(@sides, spot) != is_filled(sides, spot)
-  })
+  misfilled = (@seams + @outline)
+    .map(part => part.at(0.318309).nudged(1.0))
+    .filter(spot => { is_filled(@sides, spot) != is_filled(sides, spot) })
 
   (misfilled + spots_along(lines_of(drawn) + real_shore(sides))).filter(spot => {
     not is_near(@outline, spot, margin)
