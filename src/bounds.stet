@@ -13,16 +13,17 @@ pub fn Bounds.of(points: [Point]) -> Bounds {
     south: points[0].y,
   }
 
-  for point in points {
-    bounds = Bounds {
-      west: min(bounds.west, point.x),
-      north: min(bounds.north, point.y),
-      east: max(bounds.east, point.x),
-      south: max(bounds.south, point.y),
-    }
-  }
-
+  for point in points { bounds = bounds.including(point) }
   bounds
+}
+
+pub fn Bounds.including(self, point: Point) -> Bounds {
+  Bounds {
+    west: min(@west, point.x),
+    north: min(@north, point.y),
+    east: max(@east, point.x),
+    south: max(@south, point.y),
+  }
 }
 
 // The width and the height together.

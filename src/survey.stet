@@ -12,25 +12,31 @@ fn middle(side: Side) -> Point {
   Point { x: (side.from.x + side.to.x) / 2, y: (side.from.y + side.to.y) / 2 }
 }
 
-// Each split halves the room that the sides' middles take, so there are at most 64 levels.
 fn Cluster.of(take sides: List<Side>) -> Cluster {
-  bounds = Bounds.of(sides.flat_map(side => [side.from, side.to]))
-  middles = Bounds.of(sides.map(middle))
-  if sides.size <= few_sides or middles.extent() == 0 { return Cluster { bounds, sides } }
+  var bounds = Bounds.of([sides[0].from])
+  for side in sides { bounds = bounds.including(side.from).including(side.to) }
+  Cluster { bounds, sides }
+}
 
+// Each split halves the room that the sides' middles take, so there are at most 64 levels.
+fn Cluster.split(edit self) {
+  middles = Bounds.of(@sides.map(middle))
+  if middles.extent() == 0 { return }
   var first = List<Side>(), second = List<Side>()
-  for side in take sides {
+  for side in replace(edit @sides, []) {
     if middles.has_in_first_half(middle(side)) { first.push(side) } else { second.push(side) }
   }
 
-  Cluster { bounds, halves: [Cluster.of(first), Cluster.of(second)] }
+  @halves = [Cluster.of(first), Cluster.of(second)]
 }
 
-// Visits each side that the segment meets, and perhaps some others.
-fn Cluster.each_near(self, from: Point, to: Point, visit: fn(Side)) {
+// Visits each side that the segment meets, and perhaps some others. A cluster is only split once
+// it's reached, so a few walks cost little, however long the shore is.
+fn Cluster.each_near(edit self, from: Point, to: Point, visit: fn(Side)) {
   if not @bounds.meets(from, to) { return }
+  if @sides.size > few_sides { @split() }
   for side in @sides { visit(side) }
-  for half in @halves { half.each_near(from, to, visit) }
+  for edit half in @halves { half.each_near(from, to, visit) }
 }
 
 // Which side of a line a point is on, once the point is nudged to the south-east by 1, or to the
