@@ -343,6 +343,21 @@ test "open sea doesn't crack where two rings meet along the side of a third" wit
   })
 }
 
+const loch: [u8] = embed "../test/loch.jsonl"
+
+test "a thin lake isn't replaced by its own island" with scenarios {
+  with_tool(() => {
+    expect run_command("build - -o map", input: loch)
+      == printed("wrote 267 bytes: 5 tiles at zooms 0 to 4, stored as 5 distinct")
+    expect run_command("inspect map 0/0/0") == printed("""
+      0/0/0: 17 bytes, stored as #0
+      pool: []
+      lake 1, importance 1
+        move 0,1 line 200,1 0,1
+      """)
+  })
+}
+
 test "lists what was left out, of every tile or of one" with scenarios {
   with_map(90, () => {
     expect run_command("omitted map") == printed("""
