@@ -126,3 +126,51 @@ test "any area is in some tile, and in no tile twice" (kind: Kind, pairs: NearPa
 
   expect not seen.is_empty()
 }
+
+// At a sixteenth of its size, the lake is a few units wide, and so are its islands.
+data Loch {
+  width: Width,
+  taper: Taper,
+  islands: Islands,
+  position: samples.Coarse,
+  is_upright: Bool,
+}
+
+data Island { north: Inset, south: Inset, is_reversed: Bool }
+type Width = Int where 42 <= it <= 64
+type Taper = Int where 16 <= it <= 26
+type Inset = Int where 0 <= it <= 12  // With 0, the island touches the shore.
+type Islands = List<Island> where 1 <= it.size <= 3
+
+fn Loch.ring(self, pairs: [(Int, Int)]) -> Ring {
+  pairs.map(((x, y)) => {
+    if @is_upright { geometry.Point { x: y, y: x } } else { geometry.Point { x, y } }
+  })
+}
+
+fn Loch.bank(self) -> Ring {
+  @ring([(0, @taper), (160, 0), (640, 0), (800, @taper), (640, @width), (160, @width)])
+}
+
+fn Loch.holes(self) -> List<Ring> {
+  List.filled_by(@islands.size, at => {
+    (island, x) = (@islands[at], 250 + 130 * at)
+    ring = @ring([(x, island.north), (x + 30, 20), (x, @width - island.south), (x - 30, 20)])
+    if island.is_reversed { ring.reversed() } else { ring }
+  })
+}
+
+fn is_any_filled(pieces: [Piece]) -> Bool { pieces.any(piece => not piece.shape.rings.is_empty()) }
+
+test "an area's holes are never all that it fills" (loch: Loch) {
+  plain = area(each(:lake, :forest, :sea, :sight), loch.bank())
+  (tolerance, size) = (each(1, 2), each(16, 100))
+  var rings = loch.holes()
+  rings.insert(loch.position % (rings.size + 1), loch.bank())
+  pieces = cut(Feature { ..plain, shape: Shape { rings } }, 4, tolerance, size)
+  without_holes = cut(plain, 4, tolerance, size)
+  expect is_any_filled(pieces) == is_any_filled(without_holes)
+
+  would_fill = loch.holes().any(hole => is_any_filled(cut(area(:lake, hole), 4, tolerance, size)))
+  if would_fill and not is_any_filled(without_holes) { expect pieces == without_holes }
+}
