@@ -31,6 +31,8 @@ None.
 - A map with an oversized tile is written, with that tile whole, and is reported with exit code 4.
 - Tiles keep their features' ids, so separate seas share no tiles.
 - An area with nothing left to fill, as when its hole rounds to its outline, becomes a line or a dot.
+- When an area's holes go because they're all that it would fill, so does all that's within them, such as a pond on an island. For this a hole is a ring that lies wholly within others, and not a loop that a ring makes by crossing or touching itself.
+- A moat that's left with nothing to fill but an island in its water shows as a line. Without any holes it would flood all that it surrounds, which rule 6 forbids.
 - Where only a part of a road, a trail, a river, a shelter or a hazard is too thin to fill, it stays, as a line. The rest of that stretch of outline is stored with it, which can double the feature's bytes in that tile. A thin part of any other area is simplified away, and isn't listed as left out.
 - Where a seam ended along a straight shore, the outline has no corner.
 - Where a hole crosses the join between two rings, or two holes lie side by side, that stretch has blank ground on both sides and isn't a seam. It's a thin part, so a hazard or a river has a line there. Where it meets a seam, its end is rounded to the nearest unit.

@@ -127,6 +127,8 @@ The deepest zoom has the input's own grid, and each zoom above it halves every c
 | `--limit` | 65536 | The most bytes for one tile |
 | `--rules` | none | A file of rules for what shows at which zooms |
 
+A lake, a forest, a sea or a sight that's too thin to fill at some zoom shows there as a line or a dot. If simplifying leaves it with nothing to fill but its own holes, it shows as it would without them. But if some other part of it is still filled, its thin parts may go, unlisted, and a hole in one of those may then be drawn as filled.
+
 FORMAT.md describes the file, for anyone who writes a viewer. A build works in memory: a million features (340 MB) at nine zooms took 42 seconds and 1.6 GB. It also needs room for each tile that a line or a shore crosses: a sea across the whole grid took 7 seconds and 0.5 GB with the default options, and smaller tiles take more in proportion.
 
 ## Rules

@@ -92,6 +92,10 @@ fn fills_anything(rings: [Ring]) -> Bool {
   rings.sum(ring => ring.count(corner => corner == first[0])) == 1 or not Shore.of(rings).is_empty()
 }
 
+pub fn encloses_anything(ring: Ring) -> Bool {
+  corners(ring) is some(tidy) and fills_anything([tidy])
+}
+
 // Visits the tiles that the area fills any of, with rings that are measured from a tile's corner.
 // Open water comes as a run at a time, but each of the singles comes alone.
 pub fn cut(rings: [Ring], singles: [Cell], size: TileSize, visit: fn(Run, List<Ring>)) {

@@ -27,13 +27,10 @@ pub fn sides(ring: Ring) -> List<(Point, Point)> {
 // A side of an area, with the position of its ring.
 pub data Side { from: Point, to: Point, ring: Size }
 
-// The sides in order, apart from those with no length.
 pub fn sides_of_area(rings: [Ring]) -> List<Side> {
   var all = List<Side>()
   for ring, corners in rings {
-    for (from, to) in sides(corners) {
-      if from != to { all.push(Side { from, to, ring }) }
-    }
+    for (from, to) in sides(corners) { all.push(Side { from, to, ring }) }
   }
 
   all

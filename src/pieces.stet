@@ -3,6 +3,7 @@ import ./areas
 import ./features { Feature }
 import ./geometry { Ring, Shape, Stroke }
 import ./grid { Cell, Run, TileSize }
+import ./holes
 import ./shore { Shore }
 import ./simplify { Halvings, Tolerance }
 import ./strokes { Stretch }
@@ -228,6 +229,7 @@ pub fn cut(
   leeway = if feature.kind.is_essential { 0 } else { tolerance }
   var shape = simplify.for_zoom(feature.shape, halvings, leeway)
   if feature.kind.keeps_thin_parts { return cut_shape(with_outlines(shape), size) }
+  if holes.outline_without(feature.shape.rings, shape.rings) is some(plain) { shape = plain }
   if shape.rings.is_empty() { return cut_shape(shape, size) }
 
   // An area's strokes are thin parts, so they only show if nothing is filled.

@@ -174,3 +174,38 @@ test "an area's holes are never all that it fills" (loch: Loch) {
   would_fill = loch.holes().any(hole => is_any_filled(cut(area(:lake, hole), 4, tolerance, size)))
   if would_fill and not is_any_filled(without_holes) { expect pieces == without_holes }
 }
+
+// At a quarter of its size and a tolerance of 3, the bank is a line, but the others still fill.
+const thin_bank: Ring = points([(0, 12), (40, 0), (760, 0), (800, 12), (760, 24), (40, 24)])
+const isle: Ring = points([(360, 2), (440, 2), (440, 22), (360, 22)])
+const isle_pond: Ring = points([(380, 3), (420, 3), (420, 21), (380, 21)])
+
+fn zoomed_out(rings: List<Ring>) -> List<Shape> {
+  lake = Feature { id: 1, kind: :lake, importance: 0, shape: Shape { rings } }
+  cut(lake, 2, 3, 1000).map(piece => piece.shape)
+}
+
+test "a thin lake loses its specks of holes, and the ponds in its islands, along with those" {
+  speck: Ring = points(each([(99, 9), (101, 9), (99, 11)], [(99, 9), (99, 9), (99, 9)]))
+  expect zoomed_out([isle_pond, speck, isle, thin_bank])
+    == [Shape { strokes: [points([(0, 3), (200, 3), (0, 3)])] }]
+}
+
+test "an area's other thin parts still show when its holes go" {
+  (other, dot) = (viewer.moved(thin_bank, 0, 80), points([(4, 200), (4, 200), (4, 200)]))
+  expect zoomed_out([thin_bank, isle, other, dot]) == zoomed_out([thin_bank, other, dot])
+}
+
+test "holes are kept while any true ground is filled" {
+  // One lies apart, and the other is partly a hole.
+  other: Ring = viewer.moved(isle, 200, each(80, 8))
+  expect zoomed_out([thin_bank, isle, other]) == zoomed_out([isle, other])
+}
+
+test "a moat that's left with just an island shows as a line, and floods nothing" {
+  outer = points([(0, 0), (403, 0), (403, 403), (200, 412), (0, 403)])
+  inner = points([(1, 1), (402, 1), (402, 402), (200, 388), (1, 402)])
+  island = points([(190, 390), (210, 390), (210, 410), (190, 410)])
+  expect zoomed_out([outer, inner, island])
+    == [Shape { strokes: [points([(0, 0), (100, 0), (100, 100), (0, 100), (0, 0)])] }]
+}

@@ -105,7 +105,7 @@ fn chains_of(take parts: List<Part>, sides: [Side]) -> List<Chain> {
 // were made of those could come to fill something when they're simplified.
 fn true_outline(rings: [Ring]) -> Shape? {
   if not may_overlap(rings) { return none }
-  sides = geometry.sides_of_area(rings)
+  sides = geometry.sides_of_area(rings).filter(side => side.from != side.to)
   var (kept, overlaps) = split(sides)
   if kept.is_empty() or overlaps.is_empty() { return none }
   overlaps.sort_by_int(overlap => survey.walking_order(overlap.part.from))

@@ -1,0 +1,85 @@
+// Keeps a hole from being drawn as ground, once simplifying has left the ring around it too thin.
+import ./areas
+import ./bounds { Bounds }
+import ./geometry { Ring, Shape }
+import ./shore { Shore }
+import ./survey { Surveyor }
+
+// Whether each ring adds to the fill. Two that have come to be the same, as a moat's banks may,
+// add nothing.
+fn still_filling(simple: [Ring]) -> List<Bool> {
+  var is_filling = simple.map(areas.encloses_anything), by_bounds = Map<Bounds, Size>()
+  for at, ring in simple {
+    if not is_filling[at] { continue }
+    bounds = Bounds.of(ring)
+    if by_bounds.swap_remove(bounds) is some(twin) and Shore.of([simple[twin], ring]).is_empty() {
+      is_filling[twin] = false
+      is_filling[at] = false
+    } else {
+      by_bounds[bounds] = at
+    }
+  }
+
+  is_filling
+}
+
+// A hole is no larger than the ring around it, which settles most areas at once.
+fn could_be_holes(rings: [Ring], is_filling: [Bool]) -> Bool {
+  var largest_filling = 0, largest_thin = 0
+  for at, ring in rings {
+    edit largest = if is_filling[at] { largest_filling } else { largest_thin }
+    largest = max(largest, Bounds.of(ring).extent())
+  }
+
+  0 < largest_filling <= largest_thin
+}
+
+// Says which rings lie wholly within others. Returns none unless the rings that still fill do so
+// only where the area is blank. Every patch of ground is seen, since it's just east of some side.
+fn inner_rings(rings: [Ring], is_filling: [Bool]) -> List<Bool>? {
+  var sides = geometry.sides_of_area(rings)
+  sides.sort_by_int(side => survey.walking_order(side.from))
+  var surveyor = Surveyor.of(sides), fills_hole = false, fills_ground = false
+  var is_ever_alone = List.filled(rings.size, false)
+  var is_ever_enclosed = List.filled(rings.size, false)
+  for side in sides {
+    surveyor.walk(side.from, side.to, (_, _, enclosing) => {
+      if not enclosing.is_empty() { is_ever_enclosed[side.ring] = true }
+      if enclosing.size == 1 { is_ever_alone[enclosing.key_at(0)] = true }
+      if enclosing.count(ring => is_filling[ring]) % 2 == 1 {
+        if enclosing.size % 2 == 1 { fills_ground = true } else { fills_hole = true }
+      }
+    })
+
+    if fills_ground { return none }
+  }
+
+  if not fills_hole { return none }
+  List.filled_by(rings.size, at => is_ever_enclosed[at] and not is_ever_alone[at])
+}
+
+// If the simplified rings fill nothing but the area's holes, returns them as they would be without
+// those, or anything in those.
+pub fn outline_without(rings: [Ring], simple: [Ring]) -> Shape? {
+  require simple.size == rings.size
+  claim result != Shape {}
+
+  if rings.size < 2 { return none }
+  is_filling = still_filling(simple)
+  if not could_be_holes(rings, is_filling) { return none }
+  is_inner = try inner_rings(rings, is_filling)
+
+  var shape = Shape {}
+  for at, ring in simple {
+    if is_inner[at] { continue }
+
+    // Filled, a moat's outer bank would flood all that's inside it.
+    if areas.encloses_anything(ring) {
+      shape.strokes.push(geometry.outline(ring))
+    } else {
+      shape.rings.push(ring)
+    }
+  }
+
+  if shape == Shape {} { none } else { shape }
+}
