@@ -160,14 +160,7 @@ test "however an area is split into rings, its map is as for one ring" (
     == map_bytes([area_of(kind, [whole])], settings)
 }
 
-// The extra rings cross the seams, so that parts of those have blank ground on both sides.
-test "at every zoom, an area shows its true outline and nothing of its seams" (
-  kind: Kind,
-  patchwork: Patchwork,
-  extra: FewPairs?,
-) {
-  var rings = patchwork.rings()
-  if extra is some(pairs) { rings.push(near_points(pairs)) }
+fn check_outline(kind: Kind, rings: [geometry.Ring]) {
   tiles = read_back([area_of(kind, rings)], no_limit)
   for zoom in 0..=max_zoom {
     // Rounding down to a zoom's grid moves a corner by less than a unit each way.
@@ -175,9 +168,28 @@ test "at every zoom, an area shows its true outline and nothing of its seams" (
     (area, drawn) = (viewer.Area.of(rings, 1 << (max_zoom - zoom)), drawn_at_zoom(tiles, 0, zoom))
     expect area.blemishes(drawn, margin) == []
     if kind is :shelter | :hazard | :road | :trail | :river {
-      expect area.lost_outline(drawn, margin) == []
+      // A thin hole along a tile's edge counts as the edge of that tile's fill.
+      expect area.lost_outline(drawn, margin).all(spot => {
+        viewer.fills(drawn.rings, spot) and spot.is_near_edge(size, margin)
+      })
     }
   }
+}
+
+// The extra ring crosses the seams, so that parts of those have blank ground on both sides.
+test "at every zoom, an area shows its true outline and nothing of its seams" (
+  kind: Kind,
+  patchwork: Patchwork,
+  extra: FewPairs?,
+) {
+  var rings = patchwork.rings()
+  if extra is some(pairs) { rings.push(near_points(pairs)) }
+  check_outline(kind, rings)
+}
+
+test "a sliver of a hole may lie along a tile's edge" {
+  road = samples.points([(-9, -9), (3, -9), (3, 7), (-9, 7)])
+  check_outline(:road, [road, samples.points([(0, 0), (0, 1), (1, -15)])])
 }
 
 test "a road has no loose ends but its own two" (pairs: FewPairs) {

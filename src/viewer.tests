@@ -8,6 +8,10 @@ data Segment { from: Spot, to: Spot }
 
 fn Spot.of(point: Point) -> Spot { Spot { x: F64(point.x), y: F64(point.y) } }
 
+pub fn Spot.is_near_edge(self, size: Int, margin: F64) -> Bool {
+  [@x, @y].any(at => (at - (at / F64(size)).round() * F64(size)).abs() < margin)
+}
+
 fn Segment.at(self, share: F64) -> Spot {
   Spot { x: @from.x + share * (@to.x - @from.x), y: @from.y + share * (@to.y - @from.y) }
 }
