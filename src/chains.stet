@@ -27,6 +27,8 @@ fn ring_of(lap: [Chain]) -> Ring {
 // An even number of the chains have to end at each point. A ring is closed as soon as it returns
 // to a joint, so a hole that touches the shore there is still a ring of its own.
 pub fn join(chains: [Chain]) -> List<Ring> {
+  claim chains.is_empty() or not result.is_empty()
+
   var ending_at = Map<Point, List<Size>>()
   for at, chain in reverse chains {
     for point in [chain[0], end_of(chain)] { ending_at.get_or_insert(point, []).push(at) }
@@ -35,8 +37,12 @@ pub fn join(chains: [Chain]) -> List<Ring> {
   var rings = List<Ring>(), is_used = List.filled(chains.size, false)
   var trail = List<Chain>(), joints = Map<Point, Size>()
   for first, chain in chains {
+    invariant trail.is_empty() and (not rings.is_empty() or (first == 0 and not is_used.has(true)))
+
     var here = chain[0]
     while not is_used[first] or not trail.is_empty() {
+      invariant not rings.is_empty() or not trail.is_empty() or not is_used.has(true)
+
       next = ending_at[here].pop() else panic("a chain leaves wherever one arrives")
       if replace(edit is_used[next], true) { continue }
       joints[here] = trail.size

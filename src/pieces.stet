@@ -225,6 +225,16 @@ pub fn cut(
     }
   }
 
+  // So do the strokes that are left of such an area's outline when its seams are taken out.
+  claim every line in feature.shape.strokes {
+    if is_warning or feature.kind is :road | :trail | :river {
+      any route: List<Stretch> {
+        follows(route, line, halvings, allowed, size)
+          and every stretch in route { is_traced(stretch, result) }
+      }
+    }
+  }
+
   // A shortcut could take a hazard out of a tile that it reaches, so it gets no tolerance.
   leeway = if feature.kind.is_essential { 0 } else { tolerance }
   var shape = simplify.for_zoom(feature.shape, halvings, leeway)

@@ -1,9 +1,11 @@
 // What a traveler can count on in any map that's built. These join the claims of pieces.cut and
-// build_map, and those on Packed tie a map's tiles to the bytes of its file.
+// build_map, and those on Packed tie a map's tiles to the bytes of its file. A source has no seams,
+// so an area's rings and strokes are its true outline.
 part of build
 
 import ./geometry { Shape, Stroke }
 import ./rules { Rule }
+import ./seams
 import ./strokes { Stretch }
 
 // Whether this tile of the map holds the part.
@@ -79,7 +81,8 @@ pub proof fn a_wide_road_or_river_has_no_gap(
 ) {
   require sources.has(source), source.feature.kind is :road | :trail | :river
   require source.first_zoom <= zoom <= settings.max_zoom
-  require any ring in source.feature.shape.rings { line == ring + [ring[0]] }
+  require source.feature.shape.strokes.has(line)
+    or any ring in source.feature.shape.rings { line == ring + [ring[0]] }
   require is_map_of(map, sources, settings)
 
   spec halvings = settings.max_zoom - zoom
@@ -120,7 +123,7 @@ pub proof fn no_warning_is_lost(
   zoom: Zoom,
 ) {
   require sources.has(source), source.feature.kind is :shelter | :hazard, zoom <= settings.max_zoom
-  require source.feature.shape == Shape { strokes: [line] }
+  require source.feature.shape.strokes.has(line)
     or any ring in source.feature.shape.rings { line == ring + [ring[0]] }
   require is_map_of(map, sources, settings)
   claim any route: List<Stretch> {
@@ -208,14 +211,14 @@ pub proof fn no_rule_touches_the_deepest_zoom(
   require schedule.is_schedule_of(sources, parsed, all_rules, settings.max_zoom)
   require is_map_of(map, sources, settings)
   claim shows_or_lists(map, part, settings.max_zoom, cell) == any feature in parsed {
-    any piece in pieces.cut(feature, 0, settings.tolerance, settings.tile_size) {
+    any piece in pieces.cut(seams.remove(feature), 0, settings.tolerance, settings.tile_size) {
       piece.run.has(cell) and part == Feature { ..feature, shape: piece.shape }
     }
   }
 
   prove every at, feature in parsed {
     pieces_at(sources[at], settings.max_zoom, settings)
-      == pieces.cut(feature, 0, settings.tolerance, settings.tile_size)
+      == pieces.cut(seams.remove(feature), 0, settings.tolerance, settings.tile_size)
   }
 
   prove every at, feature in parsed {

@@ -145,7 +145,9 @@ pub spec fn is_schedule_of(
   max_zoom: Zoom,
 ) -> Bool {
   sources.size == parsed.size and every at, source in sources {
-    source.feature == seams.remove(parsed[at]) and source.obeys(all_rules, max_zoom)
+    seams.remove(parsed[at]) returns _
+      and source.feature == seams.remove(parsed[at])
+      and source.obeys(all_rules, max_zoom)
   }
 }
 

@@ -80,6 +80,8 @@ fn split(sides: [Side]) -> (List<Part>, List<Overlap>) {
 
 // A ring breaks into chains wherever something was cut out of it.
 fn chains_of(take parts: List<Part>, sides: [Side]) -> List<Chain> {
+  claim result.is_empty() == (old parts).is_empty()
+
   parts.sort_by(part => part.place(sides))
   var found = List<Chain>()
   for at, part in parts {
@@ -104,6 +106,8 @@ fn chains_of(take parts: List<Part>, sides: [Side]) -> List<Chain> {
 // true outline. A ring's own spike stays in that ring. Any other becomes a stroke, since rings that
 // were made of those could come to fill something when they're simplified.
 fn true_outline(rings: [Ring]) -> Shape? {
+  claim if result is some(shape) { not shape.rings.is_empty() }
+
   if not may_overlap(rings) { return none }
   sides = geometry.sides_of_area(rings).filter(side => side.from != side.to)
   var (kept, overlaps) = split(sides)
@@ -139,6 +143,7 @@ fn true_outline(rings: [Ring]) -> Shape? {
 pub fn remove(take feature: Feature) -> Feature {
   claim result == Feature { ..old feature, shape: result.shape }
   claim if (old feature).shape.rings.is_empty() { result == old feature }
+  claim result.shape.rings.is_empty() == (old feature).shape.rings.is_empty()
 
   if feature.shape.rings.is_empty() { return feature }
   if true_outline(feature.shape.rings) is some(shape) { feature.shape = shape }
