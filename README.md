@@ -129,7 +129,7 @@ The deepest zoom has the input's own grid, and each zoom above it halves every c
 
 A lake, a forest, a sea or a sight that's too thin to fill at some zoom shows there as a line or a dot. If simplifying leaves it with nothing to fill but its own holes, it shows as it would without them. But if some other part of it is still filled, its thin parts may go, unlisted, and a hole in one of those may then be drawn as filled.
 
-FORMAT.md describes the file, for anyone who writes a viewer. A build works in memory: a million features (340 MB) at nine zooms took 42 seconds and 1.6 GB. It also needs room for each tile that a line or a shore crosses: a sea across the whole grid took 7 seconds and 0.5 GB with the default options, and smaller tiles take more in proportion.
+FORMAT.md describes the file, for anyone who writes a viewer. A build works in memory: a million features (340 MB) at nine zooms took 42 seconds and 1.6 GB. It also needs room for each tile that a line or a shore crosses: a sea across the whole grid took 7 seconds and 0.5 GB with the default options, and smaller tiles take more in proportion. A sea of a million side-by-side cells took 5 seconds and 0.9 GB.
 
 ## Rules
 
@@ -173,7 +173,7 @@ The first bad line stops the build, with `rules line N:` and the reason.
 
 ## What's proved, and what's tested
 
-Proved of every build that finishes, at every zoom. The first five are in src/promises.stet.
+Proved of every build that finishes, at every zoom. The first five are in src/promises.stet. An area's outline is what's left once its seams are taken out.
 - **No road, trail or river has a gap,** from its first zoom on, except in a tile that lists it as left out. A line leaves each tile at the very point where it enters the next. It goes through each bend of a simplified line, which is within the tolerance of every point that was put in, once those are rounded to the zoom's grid. The same holds for the outline of one that's an area.
 - **No shelter or hazard is lost.** Whatever the rules, the limit and the tolerance, its point, its whole line or its whole outline is in the map, with all its properties. It's only rounded to the zoom's grid.
 - **No feature vanishes altogether.** From its first zoom on, each is in some tile, or is listed as left out of one. But the area of a lake, a forest, a sea or a sight may lose the parts that are too thin or small to fill, and those aren't listed.
@@ -185,8 +185,9 @@ Proved of every build that finishes, at every zoom. The first five are in src/pr
 - **A build saves only the map that it has just made,** and nothing else changes a file. The map is made from all of the input, with a feature for each line that isn't blank, and never from no features.
 - **Only a map is replaced.** Just before saving, the build looks at `--out`, and goes on only if it finds no regular file, an empty one or one that begins with `TOURMAP1`. What another program writes there during the save itself can still be lost.
 
-These proofs share four gaps:
+These proofs share five gaps:
 - **Reading the input.** They start from the features and rules as they were read. Splitting a file into lines, and understanding each line, are only tested.
+- **Taking out seams.** It's proved that this changes nothing but an area's shape, and leaves it a ring. That it takes all of the seams and none of the true outline, and leaves an area with no seam as it was, is only tested.
 - **Filling areas.** Which ground an area fills is only tested, even for a hazard. A part of an outline counts as being in the map if it's stored as a line, or if the program judges it to be the edge of the fill. That judgment is only tested too.
 - **Reading the map.** They show that the right tiles, index and ids of dropped features are encoded and saved, but not that those bytes read back. Of reading, only the index's check of its tiles' bounds is proved, and looking up a tile's entry and its dropped ids.
 - **Finishing.** They don't show that a build finishes.
@@ -201,7 +202,8 @@ The rest of a sketch is only tested: which characters a shape marks, finding the
 Only tested, mostly on generated shapes and maps:
 - A line or an outline takes its bends in order, and once cut, stays within a unit of its course between them.
 - Away from its shore, an area fills the same places in the map as in the input, holes included. An outline is left undrawn only where filled ground lies along it, and an area that fills nothing becomes a line or a dot.
-- Tiles that an area wholly covers draw it alike, so that open sea is shared, and cutting an area takes time for its shore and not for its open water. Sharing is known to fail along some seams between rings that lie side by side, as REVIEWS.md shows.
+- Tiles that an area wholly covers draw it alike, so that open sea is shared, and cutting an area takes time for its shore and not for its open water.
+- Splitting an area into side-by-side rings costs no ground, draws nothing along the seams and takes no room. An area's holes are never all that it fills.
 - A feature that's in the map draws something. No feature is in a tile twice, and the order of the input doesn't change the map.
 - Tiles, the index and the list of what was left out read back as written, and damage is refused. A second reader, written from FORMAT.md, checks the promises and the fills again on a map of 20,000 features, and compares it with one that's built with rules.
 - A crash or a failing disk leaves the old map or the new one, and a build doesn't write over its input. It does replace an empty file or a damaged map.
