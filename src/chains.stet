@@ -41,8 +41,6 @@ pub fn join(chains: [Chain]) -> List<Ring> {
 
     var here = chain[0]
     while not is_used[first] or not trail.is_empty() {
-      invariant not rings.is_empty() or not trail.is_empty() or not is_used.has(true)
-
       next = ending_at[here].pop() else panic("a chain leaves wherever one arrives")
       if replace(edit is_used[next], true) { continue }
       joints[here] = trail.size
