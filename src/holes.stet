@@ -1,7 +1,7 @@
 // Keeps a hole from being drawn as ground, once simplifying has left the ring around it too thin.
 import ./areas
 import ./bounds { Bounds }
-import ./geometry { Ring, Shape }
+import ./geometry { Ring, Shape, Stroke }
 import ./shore { Shore }
 import ./survey { Surveyor }
 
@@ -36,10 +36,10 @@ fn could_be_holes(rings: [Ring], is_filling: [Bool]) -> Bool {
 
 // Says which rings lie wholly within others. Returns none unless the rings that still fill do so
 // only where the area is blank. Every patch of ground is seen, since it's just east of some side.
-fn inner_rings(rings: [Ring], is_filling: [Bool]) -> List<Bool>? {
+fn inner_rings(edit surveyor: Surveyor, rings: [Ring], is_filling: [Bool]) -> List<Bool>? {
   var sides = geometry.sides_of_area(rings)
   sides.sort_by_int(side => survey.walking_order(side.from))
-  var surveyor = Surveyor.of(sides), fills_hole = false, fills_ground = false
+  var fills_hole = false, fills_ground = false
   var is_ever_alone = List.filled(rings.size, false)
   var is_ever_enclosed = List.filled(rings.size, false)
   for side in sides {
@@ -58,19 +58,35 @@ fn inner_rings(rings: [Ring], is_filling: [Bool]) -> List<Bool>? {
   List.filled_by(rings.size, at => is_ever_enclosed[at] and not is_ever_alone[at])
 }
 
-// If the simplified rings fill nothing but the area's holes, returns them as they would be without
-// those, or anything in those.
-pub fn outline_without(rings: [Ring], simple: [Ring]) -> Shape? {
-  require simple.size == rings.size
+fn reaches_outside(edit surveyor: Surveyor, stroke: Stroke) -> Bool {
+  var is_outside = false
+  for at in 1..stroke.size {
+    surveyor.walk(stroke[at - 1], stroke[at], (_, _, enclosing) => {
+      if enclosing.is_empty() { is_outside = true }
+    })
+  }
+
+  is_outside
+}
+
+// If the simplified area fills nothing but its holes, returns it without those, or anything in
+// them.
+pub fn outline_without(area: Shape, simple: Shape) -> Shape? {
+  require simple.rings.size == area.rings.size, simple.strokes.size == area.strokes.size
   claim result != Shape {}
 
-  if rings.size < 2 { return none }
-  is_filling = still_filling(simple)
-  if not could_be_holes(rings, is_filling) { return none }
-  is_inner = try inner_rings(rings, is_filling)
+  if area.rings.size < 2 { return none }
+  is_filling = still_filling(simple.rings)
+  if not could_be_holes(area.rings, is_filling) { return none }
+  var surveyor = Surveyor.of(geometry.sides_of_area(area.rings))
+  is_inner = try inner_rings(edit surveyor, area.rings, is_filling)
 
   var shape = Shape {}
-  for at, ring in simple {
+  for at, stroke in simple.strokes {
+    if reaches_outside(edit surveyor, area.strokes[at]) { shape.strokes.push(stroke) }
+  }
+
+  for at, ring in simple.rings {
     if is_inner[at] { continue }
 
     // Filled, a moat's outer bank would flood all that's inside it.

@@ -239,7 +239,7 @@ pub fn cut(
   leeway = if feature.kind.is_essential { 0 } else { tolerance }
   var shape = simplify.for_zoom(feature.shape, halvings, leeway)
   if feature.kind.keeps_thin_parts { return cut_shape(with_outlines(shape), size) }
-  if holes.outline_without(feature.shape.rings, shape.rings) is some(plain) { shape = plain }
+  if holes.outline_without(feature.shape, shape) is some(plain) { shape = plain }
   if shape.rings.is_empty() { return cut_shape(shape, size) }
 
   // An area's strokes are thin parts, so they only show if nothing is filled.

@@ -1,5 +1,6 @@
 import ./features { Kind }
 import ./samples { NearPairs, near_points, points }
+import ./seams
 import ./viewer
 
 fn area(kind: Kind, ring: Ring) -> Feature {
@@ -182,7 +183,7 @@ const isle_pond: Ring = points([(380, 3), (420, 3), (420, 21), (380, 21)])
 
 fn zoomed_out(rings: List<Ring>) -> List<Shape> {
   lake = Feature { id: 1, kind: :lake, importance: 0, shape: Shape { rings } }
-  cut(lake, 2, 3, 1000).map(piece => piece.shape)
+  cut(seams.remove(lake), 2, 3, 1000).map(piece => piece.shape)
 }
 
 test "a thin lake loses its specks of holes, and the ponds in its islands, along with those" {
@@ -194,6 +195,14 @@ test "a thin lake loses its specks of holes, and the ponds in its islands, along
 test "an area's other thin parts still show when its holes go" {
   (other, dot) = (viewer.moved(thin_bank, 0, 80), points([(4, 200), (4, 200), (4, 200)]))
   expect zoomed_out([thin_bank, isle, other, dot]) == zoomed_out([thin_bank, other, dot])
+}
+
+test "when an island goes, so does a seam's stroke across it, but not a spike outside the lake" {
+  west = points([(0, 12), (40, 0), (400, 0), (400, 24), (40, 24)])
+  east = points([(400, 0), (760, 0), (800, 12), (760, 24), (400, 24)])
+  spike = points([(100, 12), (100, 600), (100, 12)])
+  expect zoomed_out([west, east, isle]) == zoomed_out([thin_bank])
+  expect zoomed_out([west, east, isle, spike]) == zoomed_out([west, east, spike])
 }
 
 test "holes are kept while any true ground is filled" {
