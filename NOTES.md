@@ -1,7 +1,7 @@
 # Notes
 
 ## Open questions for the owner
-None.
+- Should holes that lie side by side be joined too? Between them the ground is blank on both sides, so that's no seam, and the ticket says that an input with no seams keeps its map. So they aren't joined, and an island that's given as narrow strips can be simplified away under the sea.
 
 ## Rules that must always hold
 1. A road that crosses between two tiles meets their common edge at the same point in both.

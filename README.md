@@ -111,7 +111,7 @@ A line with half of a surrogate pair in any string or key, such as `"a\ud800b"`,
 
 An input with no features is refused, even if it has blank lines or a byte-order mark. So a command that feeds `build -` and prints nothing leaves the old map as it was.
 
-The rings of any area may lie side by side. A *seam* is a stretch where its sides lie exactly on one another, with its own filled ground on both sides, whether or not their corners match. A seam is no part of the outline: it isn't drawn, takes no room and loses no ground. Rings that only nearly meet aren't joined, and nor are separate features. A stretch with blank ground on both sides, such as a spike, isn't a seam, so a hazard's or a river's still shows.
+The rings of any area may lie side by side. A *seam* is a stretch where its sides lie exactly on one another, with its own filled ground on both sides, whether or not their corners match. A seam is no part of the outline: it isn't drawn, takes no room and loses no ground. Rings that only nearly meet aren't joined, and nor are separate features. A stretch with blank ground on both sides, such as a spike, isn't a seam, so a hazard's or a river's still shows. Nor is the join between two holes, so give an island as one ring.
 
 Give a sea as one feature, with as many rings as it needs. A tile holds its features' ids, so separate seas share no tiles, and a sea that's split into many features takes far more room.
 
@@ -203,7 +203,7 @@ Only tested, mostly on generated shapes and maps:
 - A line or an outline takes its bends in order, and once cut, stays within a unit of its course between them.
 - Away from its shore, an area fills the same places in the map as in the input, holes included. An outline is left undrawn only where filled ground lies along it, and an area that fills nothing becomes a line or a dot.
 - Tiles that an area wholly covers draw it alike, so that open sea is shared, and cutting an area takes time for its shore and not for its open water.
-- Splitting an area into side-by-side rings costs no ground, draws nothing along the seams and takes no room. An area's holes are never all that it fills.
+- Splitting an area into side-by-side rings costs no ground, draws nothing along the seams and takes no room. An area's holes, where they're rings of their own, are never all that it fills.
 - A feature that's in the map draws something. No feature is in a tile twice, and the order of the input doesn't change the map.
 - Tiles, the index and the list of what was left out read back as written, and damage is refused. A second reader, written from FORMAT.md, checks the promises and the fills again on a map of 20,000 features, and compares it with one that's built with rules.
 - A crash or a failing disk leaves the old map or the new one, and a build doesn't write over its input. It does replace an empty file or a damaged map.
