@@ -31,6 +31,12 @@ test "reads lines and areas, and skips blank lines" {
   expect parse("").is_empty()
 }
 
+test "a null is taken for a missing field" {
+  field = each("line", "area", "properties")
+  expect parse(road_with(`"point":[0,0],` + "\"{field}\":null"))
+    == parse(road_with(`"point":[0,0]`))
+}
+
 test "a blank first line is skipped, even after a byte-order mark" {
   expect refusal("\u{feff}\r\n" + road_with(`"point":[0,0]`)) == "accepted"
 }

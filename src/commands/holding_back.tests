@@ -5,6 +5,7 @@ import ../main { build_bay, is_the_input, not_a_map, printed, refused, with_tool
 const coast: [u8] = embed "../../test/coast.jsonl"
 const coast_rules: [u8] = embed "../../test/coast-rules.jsonl"
 const build_coast = "build coast -o map --max-zoom 2 --tile-size 16 --rules rules"
+const flood: [u8] = embed "../../test/flood.jsonl"
 const bad_rules = `{"from":1}` + "\n\n" + `{"kind":"hazard","from":0}`
 
 fn with_rules(text: [u8], scene: fn()) {
@@ -71,6 +72,32 @@ test "what's dropped for size is named, even where its name is held back" with s
   })
 }
 
+test "a build with rules reports its oversized tiles, and names what it dropped" with scenarios {
+  with_rules(`{"properties":["name"],"from":1}`, () => {
+    command = "build - -o map --max-zoom 1 --tile-size 16 --limit 17 --rules rules"
+    built = run_command(command, input: flood)
+    expect built.exit_code == 4
+    expect built.stdout.lines() == [
+      "wrote 247 bytes: 8 tiles at zooms 0 to 1, stored as 7 distinct",
+      "left 1 feature out of crowded tiles",
+      "rule 1: 1 feature",
+    ]
+    expect built.stderr.contains("tile 1/1..2/0 is over the limit of 17 bytes")
+    expect run_command("list map") == printed("""
+      8 tiles at zooms 0 to 1, stored as 7 distinct
+      tile size 16, tolerance 1, limit 17 bytes
+      0/0/0: 18 bytes, stored as #0, over the limit
+      0/1/0: 18 bytes, stored as #1, over the limit
+      0/2/0: 10 bytes, stored as #2
+      1/0/0: 18 bytes, stored as #3, over the limit
+      1/1..2/0: 18 bytes, stored as #4, over the limit
+      1/3/0: 18 bytes, stored as #5, over the limit
+      1/4/0: 10 bytes, stored as #6
+      """)
+    expect run_command("omitted map 0/2/0") == printed(`0/2/0: sight 3, importance 9, "Old Mill"`)
+  })
+}
+
 test "a rule's count has commas, and its line's number hasn't" with scenarios {
   sights = List.filled_by(1000, id => {
     `{"kind":"sight","importance":0,"point":[0,0],"id":` + "{id}}\n"
@@ -99,6 +126,13 @@ test "bad or missing rules write nothing, and come before the features' faults" 
     expect run_command("build {source} -o map --rules lost", input: input)
       == refused(2, `"lost": no such file or folder`)
     expect read_file_bytes("map") is none
+  })
+}
+
+test "a null in a rule is refused, even if the features are missing" with scenarios {
+  with_rules("\n" + `{"from":1,"kind":null}` + "\n", () => {
+    expect run_command("build none -o map --rules rules")
+      == refused(1, `rules line 2: "kind": is null`)
   })
 }
 

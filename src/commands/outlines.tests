@@ -8,6 +8,12 @@ const water: [u8] = embed "../../test/water.jsonl"
 // A long, thin lake with an island.
 const loch: [u8] = embed "../../test/loch.jsonl"
 
+// A lake with a thin strip beside it, a forest that's all thin, and a thin lake with an island.
+const thin: [u8] = embed "../../test/thin.jsonl"
+
+// A hazard with a seam and a spike, a lake with a slit to its hole, and a river with two holes.
+const moor: [u8] = embed "../../test/moor.jsonl"
+
 // Each of these has an area whose rings lie side by side.
 const strips: [u8] = embed "../../test/strips.jsonl"
 const range: [u8] = embed "../../test/range.jsonl"
@@ -43,6 +49,46 @@ test "a thin lake isn't replaced by its own island" with scenarios {
       pool: []
       lake 1, importance 1
         move 0,1 line 200,1 0,1
+      """)
+  })
+}
+
+test "a lake's or a forest's thin parts show only if it fills no ground" with scenarios {
+  with_tool(() => {
+    expect run_command("build - -o map --max-zoom 0 --tile-size 100 --tolerance 3", input: thin)
+      == printed("wrote 97 bytes: 1 tile at zooms 0 to 0, stored as 1 distinct")
+    expect run_command("inspect map 0/0/0") == printed("""
+      0/0/0: 48 bytes, stored as #0
+      pool: []
+      lake 1, importance 9
+        move 0,0 line 20,0 20,20 0,20 close
+      forest 2, importance 8
+        move 0,30 line 90,31 0,30
+      lake 3, importance 7
+        move 0,53 line 90,53 0,53
+      """)
+  })
+}
+
+test "seams go, but a spike stays, and so does the join between two holes" with scenarios {
+  with_tool(() => {
+    expect run_command("build - -o map --max-zoom 0 --tile-size 100", input: moor)
+      == printed("wrote 174 bytes: 1 tile at zooms 0 to 0, stored as 1 distinct")
+    expect run_command("inspect map 0/0/0") == printed("""
+      0/0/0: 125 bytes, stored as #0
+      pool: []
+      hazard 1, importance 0
+        move 0,0 line 20,0 20,10 0,10 close
+        move 0,0 line 20,0 20,5 40,5 20,5 20,10 0,10 0,0
+      lake 2, importance 5
+        move 50,0 line 90,0 90,40 50,40 close
+        move 60,10 line 60,20 70,20 70,10 close
+      river 3, importance 3
+        move 2,50 line 42,50 42,90 2,90 close
+        move 10,60 line 20,60 20,70 10,70 close
+        move 20,60 line 30,60 30,70 20,70 close
+        move 10,60 line 20,60 20,70 10,70 10,60
+        move 20,60 line 30,60 30,70 20,70 20,60
       """)
   })
 }
