@@ -1,5 +1,5 @@
-import ./samples { NearPairs, distance_to_segment, near_points, points }
-import ./viewer
+import ./samples { NearPairs, near_points, points }
+import ./viewer { Spot }
 
 fn tiles_of(rings: [Ring], size: TileSize) -> Map<Cell, List<Ring>> {
   var tiles = Map<Cell, List<Ring>>()
@@ -64,36 +64,21 @@ test "the visits grow with an area's shore, and not with what it covers" (
   expect visits <= 2 * shore_tiles
 }
 
-fn sides(rings: [Ring]) -> List<(Point, Point)> {
-  rings.flat_map(ring => List.filled_by(ring.size, at => (ring[at], ring[(at + 1) % ring.size])))
-}
-
-// Casts a ray to the east, from a place just south-east of the point.
-fn is_filled(rings: [Ring], point: Point) -> Bool {
-  (x, y) = (F64(point.x) + 0.01, F64(point.y) + 0.0037)
-  crossed = sides(rings).count(((a, b)) => {
-    (F64(a.y) < y) != (F64(b.y) < y)
-      and x < F64(a.x) + (y - F64(a.y)) * F64(b.x - a.x) / F64(b.y - a.y)
-  })
-
-  crossed % 2 == 1
-}
-
 test "away from its shore, an area fills the same places after it's cut" (
   outer: NearPairs,
   inner: NearPairs,
 ) {
   size = each(2, 7)
   rings: List<Ring> = [near_points(outer), near_points(inner)]
-  shore = sides(rings)
   tiles = tiles_of(rings, size)
   for x in -21..=21 by 3 {
     for y in -21..=21 by 3 {
       point = Point { x, y }
-      if shore.any(((a, b)) => distance_to_segment(point, a, b) < 1.0) { continue }
+      if viewer.is_near_side(rings, point, 1.0) { continue }
       cell = Cell { column: x.floor_div(size), row: y.floor_div(size) }
-      is_filled_in_tile = tiles.get(cell) is some(fill) and is_filled(fill, cell.local(point, size))
-      expect is_filled_in_tile == is_filled(rings, point)
+      is_filled_in_tile =
+        tiles.get(cell) is some(fill) and viewer.fills(fill, Spot.beside(cell.local(point, size)))
+      expect is_filled_in_tile == viewer.fills(rings, Spot.beside(point))
     }
   }
 }

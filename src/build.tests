@@ -145,10 +145,6 @@ test "at every zoom, each feature fills and draws what was put in" (scene: Scene
   }
 }
 
-fn area_of(kind: Kind, rings: [geometry.Ring]) -> Feature {
-  Feature { id: 0, kind, importance: 0, shape: Shape { rings } }
-}
-
 test "however an area is split into rings, its map is as for one ring" (
   kind: Kind,
   patchwork: Patchwork,
@@ -156,12 +152,12 @@ test "however an area is split into rings, its map is as for one ring" (
   settings = Settings { max_zoom, tile_size: size, tolerance: each(0, 1, 5), limit: no_limit }
   split = Patchwork { ..patchwork, gaps: [] }.rings()
   whole = patchwork.ring([(0, 0), (4, 0), (4, 4), (0, 4)])
-  expect map_bytes([area_of(kind, split)], settings)
-    == map_bytes([area_of(kind, [whole])], settings)
+  expect map_bytes([samples.area(kind, split)], settings)
+    == map_bytes([samples.area(kind, [whole])], settings)
 }
 
 fn check_outline(kind: Kind, rings: [geometry.Ring]) {
-  tiles = read_back([area_of(kind, rings)], no_limit)
+  tiles = read_back([samples.area(kind, rings)], no_limit)
   for zoom in 0..=max_zoom {
     // Rounding down to a zoom's grid moves a corner by less than a unit each way.
     margin = margin_for(kind) + if zoom == max_zoom { 0.0 } else { 1.42 }
@@ -194,10 +190,7 @@ test "a sliver of a hole may lie along a tile's edge" {
 
 test "a road has no loose ends but its own two" (pairs: FewPairs) {
   road = near_points(pairs)
-  tiles = read_back(
-    [Feature { id: 0, kind: :road, importance: 0, shape: Shape { strokes: [road] } }],
-    no_limit,
-  )
+  tiles = read_back([samples.feature(:road, Shape { strokes: [road] })], no_limit)
   var ends = Map<(Int, (Int, Int)), Int>()
   for zoom in 0..=max_zoom {
     for point in [road[0], road[road.size - 1]] { ends.increment((zoom, at_zoom(point, zoom))) }
@@ -242,8 +235,7 @@ test "at the tightest limit, every part of a shelter or a hazard is drawn" (
 }
 
 test "a small hazard whose rings cancel when zoomed out is still drawn" {
-  shape = Figure.moat([(0, 2), (0, 0), (-2, 0)]).shape()
-  hazard = Feature { id: 0, kind: :hazard, importance: 0, shape }
+  hazard = samples.feature(:hazard, Figure.moat([(0, 2), (0, 0), (-2, 0)]).shape())
   check_drawn(read_back([hazard], 2), hazard)
 }
 
@@ -287,7 +279,7 @@ test "the order of the input doesn't change the file" (scene: Scene) {
 test "a hazard as large as the grid is built and sketched at every zoom" {
   far = geometry.max_coordinate
   ring = samples.points([(-far, -far), (far, far), (far, -far), (1 - far, far), (-far, far - 1)])
-  hazard = Feature { id: 0, kind: :hazard, importance: 0, shape: Shape { rings: [ring] } }
+  hazard = samples.area(:hazard, [ring])
   lake = Feature { ..hazard, id: Int.max_value(), kind: :lake }
   tile_size = each(far, far / 3)
   settings = Settings { max_zoom: 30, tile_size, tolerance: each(0, far), limit: no_limit }

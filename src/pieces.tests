@@ -1,14 +1,10 @@
 import ./features { Kind }
-import ./samples { NearPairs, near_points, points }
+import ./samples { NearPairs, area, feature, near_points, points }
 import ./seams
 import ./viewer
 
-fn area(kind: Kind, ring: Ring) -> Feature {
-  Feature { id: 1, kind, importance: 0, shape: Shape { rings: [ring] } }
-}
-
 test "open sea is one piece for each row" {
-  sea = area(:sea, points([(0, 0), (1000, 0), (1000, 20), (0, 20)]))
+  sea = area(:sea, [points([(0, 0), (1000, 0), (1000, 20), (0, 20)])])
   expect cut(sea, 0, 1, 10).map(piece => piece.run) == [
     Run { row: 0, first_column: 0, last_column: 99 },
     Run { row: 1, first_column: 0, last_column: 99 },
@@ -16,23 +12,24 @@ test "open sea is one piece for each row" {
 }
 
 test "an ocean of 400 million tiles doesn't take a step for each" {
-  ocean = area(:sea, points([(0, 0), (200_000, 0), (200_000, 200_000), (0, 200_000)]))
+  ocean = area(:sea, [points([(0, 0), (200_000, 0), (200_000, 200_000), (0, 200_000)])])
   expect cut(ocean, 0, 1, 10).map(piece => piece.run)
     == List.filled_by(20_000, row => Run { row, first_column: 0, last_column: 19_999 })
 }
 
 test "an area that's too small for the zoom becomes a dot" {
-  pond = area(each(:lake, :hazard), points([(65, 33), (70, 33), (70, 38)]))
+  pond = area(each(:lake, :hazard), [points([(65, 33), (70, 33), (70, 38)])])
   expect cut(pond, 4, 1, 10).map(piece => piece.shape) == [Shape { strokes: [points([(4, 2)])] }]
 }
 
 test "a hazard that can be filled doesn't store its outline twice" {
   ring = points([(1, 1), (8, 1), (8, 8)])
-  expect cut(area(:hazard, ring), 0, 1, 10).map(piece => piece.shape) == [Shape { rings: [ring] }]
+  expect cut(area(:hazard, [ring]), 0, 1, 10).map(piece => piece.shape) == [Shape { rings: [ring] }]
 }
 
 test "a hazard's thin arm still shows in the next tile" {
-  hazard = area(:hazard, points([(4, 4), (20, 4), (20, 12), (60, 13), (20, 14), (20, 24), (4, 24)]))
+  hazard =
+    area(:hazard, [points([(4, 4), (20, 4), (20, 12), (60, 13), (20, 14), (20, 24), (4, 24)])])
   pieces = cut(hazard, 2, 50, 10)
   expect pieces.size == 2
   expect pieces[0].shape.strokes.any(stroke => stroke.has(geometry.Point { x: 10, y: 3 }))
@@ -44,7 +41,7 @@ test "a hazard's thin arm still shows in the next tile" {
 
 test "a speck of a hole in a wide hazard is drawn in its own tile alone" {
   flood = points([(0, 0), (90, 0), (90, 30), (0, 30)])
-  hazard = Feature { ..area(:hazard, flood), shape: Shape { rings: [flood, points([(45, 15)])] } }
+  hazard = area(:hazard, [flood, points([(45, 15)])])
   middle = cut(hazard, 0, 0, 10).filter(piece => piece.run.row == 1 and piece.run.first_column < 9)
   expect middle.map(
     piece => (piece.run.first_column, piece.run.last_column, piece.shape.strokes.size)
@@ -53,7 +50,7 @@ test "a speck of a hole in a wide hazard is drawn in its own tile alone" {
 
 fn drawn_by(kind: Kind, shape: Shape, halvings: Halvings, size: TileSize) -> Shape {
   var whole = Shape {}
-  for piece in cut(Feature { id: 1, kind, importance: 0, shape }, halvings, 1, size) {
+  for piece in cut(feature(kind, shape), halvings, 1, size) {
     for column in piece.run.first_column..=piece.run.last_column {
       viewer.add_tile(edit whole, piece.shape, column, piece.run.row, size)
     }
@@ -73,15 +70,15 @@ test "a road that's an area isn't cut off where it's too narrow to fill" {
   // Two squares, and a lane between them that's half a unit wide at this zoom.
   north = points([(0, 0), (12, 0), (12, 6), (60, 6), (60, 0), (72, 0)])
   south = points([(72, 12), (60, 12), (60, 7), (12, 7), (12, 12), (0, 12)])
-  pieces = cut(area(each(:road, :trail), north + south), 1, 1, 10)
+  pieces = cut(area(each(:road, :trail), [north + south]), 1, 1, 10)
   expect pieces.first_where(piece => piece.run.has(Cell { column: 1, row: 0 }))?.shape
     == Shape { strokes: [points([(0, 3), (10, 3)]), points([(10, 3), (0, 3)])] }
 }
 
 test "a river's area is cut just as a road's is" (pairs: NearPairs) {
   (ring, halvings, tolerance) = (near_points(pairs), each(0, 2), each(0, 3))
-  expect cut(area(:river, ring), halvings, tolerance, 4)
-    == cut(area(:road, ring), halvings, tolerance, 4)
+  expect cut(area(:river, [ring]), halvings, tolerance, 4)
+    == cut(area(:road, [ring]), halvings, tolerance, 4)
 }
 
 test "a moat whose two banks round to the same ring becomes a line" {
@@ -105,7 +102,7 @@ test "all of a hazard's, a road's or a river's outline shows, however its sides 
 test "a hazard is in a tile at each of its corners, at any zoom and tolerance" (pairs: NearPairs) {
   halvings = each(0, 1, 3, 30)
   corners = near_points(pairs)
-  pieces = cut(area(:hazard, corners), halvings, 100, 4)
+  pieces = cut(area(:hazard, [corners]), halvings, 100, 4)
   for corner in corners {
     (x, y) = (corner.x.floor_div(1 << halvings), corner.y.floor_div(1 << halvings))
     expect pieces.any(piece => {
@@ -117,7 +114,7 @@ test "a hazard is in a tile at each of its corners, at any zoom and tolerance" (
 
 test "any area is in some tile, and in no tile twice" (kind: Kind, pairs: NearPairs) {
   var seen = Set<Cell>()
-  for piece in cut(area(kind, near_points(pairs)), each(0, 2), each(0, 3), 4) {
+  for piece in cut(area(kind, [near_points(pairs)]), each(0, 2), each(0, 3), 4) {
     for column in piece.run.first_column..=piece.run.last_column {
       cell = Cell { column, row: piece.run.row }
       expect not seen.has(cell)
@@ -164,15 +161,15 @@ fn Loch.holes(self) -> List<Ring> {
 fn is_any_filled(pieces: [Piece]) -> Bool { pieces.any(piece => not piece.shape.rings.is_empty()) }
 
 test "an area's holes are never all that it fills" (loch: Loch) {
-  plain = area(each(:lake, :forest, :sea, :sight), loch.bank())
+  plain = area(each(:lake, :forest, :sea, :sight), [loch.bank()])
   (tolerance, size) = (each(1, 2), each(16, 100))
   var rings = loch.holes()
   rings.insert(loch.position % (rings.size + 1), loch.bank())
-  pieces = cut(Feature { ..plain, shape: Shape { rings } }, 4, tolerance, size)
+  pieces = cut(area(plain.kind, rings), 4, tolerance, size)
   without_holes = cut(plain, 4, tolerance, size)
   expect is_any_filled(pieces) == is_any_filled(without_holes)
 
-  would_fill = loch.holes().any(hole => is_any_filled(cut(area(:lake, hole), 4, tolerance, size)))
+  would_fill = loch.holes().any(hole => is_any_filled(cut(area(:lake, [hole]), 4, tolerance, size)))
   if would_fill and not is_any_filled(without_holes) { expect pieces == without_holes }
 }
 
@@ -182,8 +179,7 @@ const isle: Ring = points([(360, 2), (440, 2), (440, 22), (360, 22)])
 const isle_pond: Ring = points([(380, 3), (420, 3), (420, 21), (380, 21)])
 
 fn zoomed_out(rings: List<Ring>) -> List<Shape> {
-  lake = Feature { id: 1, kind: :lake, importance: 0, shape: Shape { rings } }
-  cut(seams.remove(lake), 2, 3, 1000).map(piece => piece.shape)
+  cut(seams.remove(area(:lake, rings)), 2, 3, 1000).map(piece => piece.shape)
 }
 
 test "a thin lake loses its specks of holes, and the ponds in its islands, along with those" {

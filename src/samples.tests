@@ -1,5 +1,6 @@
 // Values for the other tests.
-import ./geometry { Coordinate, Point, Ring }
+import ./features { Feature, Kind }
+import ./geometry { Coordinate, Point, Ring, Shape }
 
 // These are few enough that generated points often share a place, a line or a tile's edge.
 pub type Near = Int where -20 <= it <= 20
@@ -11,6 +12,12 @@ pub fn points(pairs: [(Coordinate, Coordinate)]) -> List<Point> {
 
 pub fn near_points(pairs: NearPairs) -> List<Point> { pairs.map(((x, y)) => Point { x, y }) }
 
+pub fn feature(kind: Kind, shape: Shape) -> Feature {
+  Feature { id: 0, kind, importance: 0, shape }
+}
+
+pub fn area(kind: Kind, rings: [Ring]) -> Feature { feature(kind, Shape { rings }) }
+
 // With just sixteen places, far apart, sides often overlap or cancel, and a lost one is plain to
 // see.
 pub type Coarse = Int where 0 <= it <= 3
@@ -19,13 +26,6 @@ pub type CoarseRings = List<CoarsePairs> where 1 <= it.size <= 3
 
 pub fn coarse_rings(rings: CoarseRings) -> List<Ring> {
   rings.map(pairs => pairs.map(((x, y)) => Point { x: 6 * x, y: 6 * y }))
-}
-
-pub fn distance_to_segment(point: Point, a: Point, b: Point) -> F64 {
-  (dx, dy) = (F64(b.x - a.x), F64(b.y - a.y))
-  (x, y) = (F64(point.x - a.x), F64(point.y - a.y))
-  share = if a == b { 0.0 } else { ((x * dx + y * dy) / (dx * dx + dy * dy)).clamp(0.0, 1.0) }
-  ((x - share * dx).powi(2) + (y - share * dy).powi(2)).sqrt()
 }
 
 // Four columns and four rows of cells, which may be narrow, slanted or missing, as rings that lie

@@ -1,4 +1,5 @@
-import ./samples { NearPairs, distance_to_segment, near_points }
+import ./samples { NearPairs, near_points }
+import ./viewer { distance_to_segment }
 
 fn simplified(
   pairs: [(geometry.Coordinate, geometry.Coordinate)],

@@ -1,13 +1,11 @@
 import ./features { Property, Value }
-import ./samples { NearPairs, points }
-
-fn feature(kind: Kind, shape: Shape) -> Feature { Feature { id: 1, kind, importance: 0, shape } }
+import ./samples { NearPairs, area, feature, points }
 
 const everywhere: Ring = points([(0, 0), (40, 0), (40, 40), (0, 40)])
 
 test "an island is a hole in the sea" {
   island = points([(9, 9), (31, 9), (31, 31), (9, 31)])
-  expect draw([feature(:sea, Shape { rings: [everywhere, island] })], 40, 12).join("\n") == """
+  expect draw([area(:sea, [everywhere, island])], 40, 12).join("\n") == """
     +------------+
     |~~~~~~~~~~~~|
     |~~~~~~~~~~~~|
@@ -33,14 +31,14 @@ test "any shelter or hazard shows on top of other things" (pairs: NearPairs, is_
   }
 
   (kind, mark) = each((Kind.shelter, "S"), (Kind.hazard, "!"))
-  cover = feature(:sight, Shape { rings: [everywhere] })
+  cover = area(:sight, [everywhere])
   lines = draw([cover, feature(kind, shape), cover], 40, each(1, 7, 90))
   expect lines[..lines.size - 1].any(line => line.contains(mark))
 }
 
 test "a hut in a flood zone shows as both" {
   hut = feature(:shelter, Shape { strokes: [points([(1, 1)])] })
-  flood = feature(:hazard, Shape { rings: [everywhere] })
+  flood = area(:hazard, [everywhere])
   expect draw(each([hut, flood], [flood, hut]), 40, 2)[1] == "|$!|"
 }
 
@@ -117,7 +115,7 @@ test "a name goes elsewhere, or nowhere, rather than cover a shelter or a hazard
   expect top_row([mill, spot(:hazard, 8), spot(:shelter, 8), spot(:shelter, 0)])
     == ["|S    *  $   |", one_left_off]
 
-  flood = feature(:hazard, Shape { rings: [points([(0, 0), (12, 0), (12, 12), (0, 12)])] })
+  flood = area(:hazard, [points([(0, 0), (12, 0), (12, 12), (0, 12)])])
   expect top_row([spot(:shelter, 5, "Hut"), flood]) == ["|!!!!!$!!!!!!|", one_left_off]
 }
 
@@ -220,7 +218,7 @@ test "names are placed as a plain model places them" (
   var contents = spots.map(one => one.as_feature())
   if not corners.is_empty() {
     outline = points(corners.map(((x, y)) => (x, y)))
-    contents.push(feature(each(Kind.road, Kind.hazard), Shape { rings: [outline] }))
+    contents.push(area(each(Kind.road, Kind.hazard), [outline]))
   }
 
   expect draw(contents, 20, 20, with_names: true) == with_names_added(draw(contents, 20, 20), spots)

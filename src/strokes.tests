@@ -1,5 +1,6 @@
 import ./geometry { Coordinate, Point }
-import ./samples { Near, NearPairs, distance_to_segment, near_points }
+import ./samples { Near, NearPairs, near_points }
+import ./viewer { distance_to_segment }
 
 fn cut_by_ten(pairs: [(Coordinate, Coordinate)]) -> List<Text> {
   cut(samples.points(pairs), 10).map(stretch => {

@@ -8,6 +8,11 @@ data Segment { from: Spot, to: Spot }
 
 fn Spot.of(point: Point) -> Spot { Spot { x: F64(point.x), y: F64(point.y) } }
 
+// Just south-east of the point, where no side passes.
+pub fn Spot.beside(point: Point) -> Spot {
+  Spot { x: F64(point.x) + 0.01, y: F64(point.y) + 0.0037 }
+}
+
 pub fn Spot.is_near_edge(self, size: Int, margin: F64) -> Bool {
   [@x, @y].any(at => (at - (at / F64(size)).round() * F64(size)).abs() < margin)
 }
@@ -21,6 +26,10 @@ fn Segment.distance(self, spot: Spot) -> F64 {
   along = ((spot.x - @from.x) * dx + (spot.y - @from.y) * dy) / (dx * dx + dy * dy)
   nearest = if @from == @to { @from } else { @at(along.clamp(0.0, 1.0)) }
   ((spot.x - nearest.x).powi(2) + (spot.y - nearest.y).powi(2)).sqrt()
+}
+
+pub fn distance_to_segment(point: Point, from: Point, to: Point) -> F64 {
+  Segment { from: Spot.of(from), to: Spot.of(to) }.distance(Spot.of(point))
 }
 
 fn is_near(segments: [Segment], spot: Spot, margin: F64) -> Bool {
@@ -56,6 +65,10 @@ fn is_filled(sides: [Segment], spot: Spot) -> Bool {
 
 pub fn fills(rings: [Ring], spot: Spot) -> Bool { is_filled(sides_of(rings), spot) }
 
+pub fn is_near_side(rings: [Ring], point: Point, margin: F64) -> Bool {
+  is_near(sides_of(rings), Spot.of(point), margin)
+}
+
 // Puts a tile's shape in its place on the zoom level's grid, beside those of the other tiles.
 pub fn add_tile(edit whole: Shape, part: Shape, column: Int, row: Int, size: Int) {
   for ring in part.rings { whole.rings.push(moved(ring, column * size, row * size)) }
@@ -73,7 +86,7 @@ pub fn wrongly_filled(source: Shape, drawn: Shape, reach: Int, margin: F64) -> L
   var wrong = List<Spot>()
   for x in -reach..=reach by 2 {
     for y in -reach..=reach by 2 {
-      spot = Spot { x: F64(x) + 0.01, y: F64(y) + 0.0037 }
+      spot = Spot.beside(Point { x, y })
       if is_filled(shore, spot) == is_filled(drawn_sides, spot) { continue }
       if not is_near(shore, spot, margin) { wrong.push(spot) }
     }
