@@ -1,5 +1,12 @@
 // What a traveler sees of a shape, worked out slowly from FORMAT.md. This shares no geometry with
 // the program.
+//
+// There are two sets of checks on what's drawn, and each check returns the places that are wrong.
+// - `wrongly_filled`, `stray` and `missing` compare it with a shape that's on the zoom's grid. Use
+//   these unless a test is about seams. They take lines too, and look at the fill all over, but
+//   they let any side be drawn, and let fill stand in for it.
+// - `Area.blemishes` and `Area.lost_outline` compare it with an area's true outline, as that is
+//   before any rounding. Use these to show that no seam is drawn, and that all the rest is.
 import ./geometry { Point, Ring, Shape }
 
 // A place that needn't be on the grid.
@@ -20,6 +27,10 @@ pub fn Spot.is_near_edge(self, size: Int, margin: F64) -> Bool {
 fn Segment.at(self, share: F64) -> Spot {
   Spot { x: @from.x + share * (@to.x - @from.x), y: @from.y + share * (@to.y - @from.y) }
 }
+
+// A place along the segment where no other side is likely to cross or end, since its share of the
+// way, 1 / pi, is near no simple fraction.
+fn Segment.probe(self) -> Spot { @at(0.318309) }
 
 fn Segment.distance(self, spot: Spot) -> F64 {
   (dx, dy) = (@to.x - @from.x, @to.y - @from.y)
@@ -70,13 +81,45 @@ pub fn is_near_side(rings: [Ring], point: Point, margin: F64) -> Bool {
 }
 
 // Puts a tile's shape in its place on the zoom level's grid, beside those of the other tiles.
-pub fn add_tile(edit whole: Shape, part: Shape, column: Int, row: Int, size: Int) {
-  for ring in part.rings { whole.rings.push(moved(ring, column * size, row * size)) }
-  for stroke in part.strokes { whole.strokes.push(moved(stroke, column * size, row * size)) }
+pub fn add_tile(edit whole: Shape, tile: Shape, column: Int, row: Int, size: Int) {
+  for ring in tile.rings { whole.rings.push(moved(ring, column * size, row * size)) }
+  for stroke in tile.strokes { whole.strokes.push(moved(stroke, column * size, row * size)) }
 }
 
 pub fn moved(path: [Point], east: Int, south: Int) -> List<Point> {
   path.map(point => Point { x: point.x + east, y: point.y + south })
+}
+
+// Splits a side at each grid point, since only there can another begin to overlap it.
+fn Segment.grid_steps(self) -> List<Segment> {
+  (some(across), some(down)) =
+    ((@to.x - @from.x).to_int(), (@to.y - @from.y).to_int()) else panic("a side ends on the grid")
+  steps = across.gcd(down)
+  List.filled_by(steps, step => {
+    Segment { from: @at(F64(step) / F64(steps)), to: @at(F64(step + 1) / F64(steps)) }
+  })
+}
+
+// Whether the ground is filled on just one side of the probe.
+fn Segment.divides(self, sides: [Segment]) -> Bool {
+  probe = @probe()
+  (dx, dy) = (1e-8 * (@from.y - @to.y), 1e-8 * (@to.x - @from.x))
+  is_filled(sides, Spot { x: probe.x + dx, y: probe.y + dy })
+    != is_filled(sides, Spot { x: probe.x - dx, y: probe.y - dy })
+}
+
+fn real_shore(sides: [Segment]) -> List<Segment> {
+  sides.flat_map(side => side.grid_steps()).filter(step => step.divides(sides))
+}
+
+pub fn is_shore(rings: [Ring], from: Point, to: Point) -> Bool {
+  sides = sides_of(rings)
+  Segment { from: Spot.of(from), to: Spot.of(to) }.grid_steps().all(step => step.divides(sides))
+}
+
+// Whether a viewer that fills rings, but doesn't outline them, would show anything.
+pub fn is_visible(drawn: Shape) -> Bool {
+  not (drawn.strokes.is_empty() and real_shore(sides_of(drawn.rings)).is_empty())
 }
 
 // The places within `reach` of the origin that only one of the shapes fills, apart from those
@@ -101,38 +144,6 @@ pub fn stray(source: Shape, drawn: Shape, margin: F64) -> List<Spot> {
   spots_along(lines_of(drawn)).filter(spot => not is_near(course, spot, margin))
 }
 
-// Splits a side at each grid point, since only there can another begin to overlap it.
-fn Segment.parts(self) -> List<Segment> {
-  (some(across), some(down)) =
-    ((@to.x - @from.x).to_int(), (@to.y - @from.y).to_int()) else panic("a side ends on the grid")
-  steps = across.gcd(down)
-  List.filled_by(steps, step => {
-    Segment { from: @at(F64(step) / F64(steps)), to: @at(F64(step + 1) / F64(steps)) }
-  })
-}
-
-// Whether the ground is filled on just one side, at a place where no other side is likely to cross.
-fn Segment.divides(self, sides: [Segment]) -> Bool {
-  probe = @at(0.318309)
-  (dx, dy) = (1e-8 * (@from.y - @to.y), 1e-8 * (@to.x - @from.x))
-  is_filled(sides, Spot { x: probe.x + dx, y: probe.y + dy })
-    != is_filled(sides, Spot { x: probe.x - dx, y: probe.y - dy })
-}
-
-fn real_shore(sides: [Segment]) -> List<Segment> {
-  sides.flat_map(side => side.parts()).filter(part => part.divides(sides))
-}
-
-pub fn is_shore(rings: [Ring], from: Point, to: Point) -> Bool {
-  sides = sides_of(rings)
-  Segment { from: Spot.of(from), to: Spot.of(to) }.parts().all(part => part.divides(sides))
-}
-
-// Whether a viewer that fills rings, but doesn't outline them, would show anything.
-pub fn is_visible(drawn: Shape) -> Bool {
-  not (drawn.strokes.is_empty() and real_shore(sides_of(drawn.rings)).is_empty())
-}
-
 // The places on the source's lines and outlines that have no drawn line or fill within the margin.
 pub fn missing(source: Shape, drawn: Shape, margin: F64) -> List<Spot> {
   sides = sides_of(drawn.rings)
@@ -152,7 +163,7 @@ fn Segment.meeting(self, other: Segment) -> F64 {
 }
 
 // Splits a side wherever the ground beside it might change.
-fn Segment.parts_between(self, sides: [Segment]) -> List<Segment> {
+fn Segment.split_by(self, sides: [Segment]) -> List<Segment> {
   if @from == @to { return [] }
   var shares = sides.map(side => @meeting(side)).filter(share => 0.0 < share < 1.0) + [0.0, 1.0]
   shares.sort_by(share => share)
@@ -161,7 +172,7 @@ fn Segment.parts_between(self, sides: [Segment]) -> List<Segment> {
 }
 
 fn Segment.is_seam(self, sides: [Segment]) -> Bool {
-  is_filled(sides, @at(0.318309).nudged(1.0)) and is_filled(sides, @at(0.318309).nudged(-1.0))
+  is_filled(sides, @probe().nudged(1.0)) and is_filled(sides, @probe().nudged(-1.0))
 }
 
 // No side runs in this direction.
@@ -176,9 +187,9 @@ pub fn Area.of(rings: [Ring], scale: Int = 1) -> Area {
   sides = sides_of(rings)
   for side in sides {
     area.sides.push(side.shrunk(scale))
-    for part in side.parts_between(sides) {
-      edit list = if part.is_seam(sides) { area.seams } else { area.outline }
-      list.push(part.shrunk(scale))
+    for segment in side.split_by(sides) {
+      edit list = if segment.is_seam(sides) { area.seams } else { area.outline }
+      list.push(segment.shrunk(scale))
     }
   }
 
@@ -201,7 +212,7 @@ pub fn Area.has_seam(self) -> Bool { not @seams.is_empty() }
 pub fn Area.blemishes(self, drawn: Shape, margin: F64) -> List<Spot> {
   sides = sides_of(drawn.rings)
   misfilled = (@seams + @outline)
-    .map(part => part.at(0.318309).nudged(1.0))
+    .map(segment => segment.probe().nudged(1.0))
     .filter(spot => { is_filled(@sides, spot) != is_filled(sides, spot) })
 
   (misfilled + spots_along(lines_of(drawn) + real_shore(sides))).filter(spot => {
