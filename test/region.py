@@ -4,6 +4,13 @@ import collections, io, json, math, os, random, struct, subprocess, zlib
 
 WORLD, TILE, MAX_ZOOM, LIMIT, COUNT = 1 << 17, 1024, 7, 8000, 20_000
 MAIN_ROAD = 1
+RULES = [{"kind": "sight", "from": 30}, {"below": 90, "from": 2}, {"properties": ["*"], "from": 3}]
+
+# A tile of the map, with its bytes, the parts in those, and the ids that were dropped from it.
+Tile = collections.namedtuple("Tile", "zoom column row data parts dropped")
+
+# A feature as one tile stores it. Its rings and open paths are on the zoom's grid.
+Part = collections.namedtuple("Part", "number properties rings paths")
 
 
 def make_region():
@@ -57,7 +64,7 @@ class Reader(io.BytesIO):
         assert zlib.crc32(body[offset:offset + size]) == checksum
         return body[offset:offset + size]
 
-    def shape(self):
+    def shape(self, west, north):
         rings, paths, x, y = [], [], 0, 0
         while step := self.number():
             if step % 4 == 1:
@@ -67,22 +74,19 @@ class Reader(io.BytesIO):
             for _ in range(step // 4):
                 x, y = x + self.signed(), y + self.signed()
                 assert 0 <= x <= TILE and 0 <= y <= TILE
-                paths[-1].append((x, y))
+                paths[-1].append((west + x, north + y))
         return rings, paths
 
 
-def read_tile(data):
-    """Yields each feature's id, properties, rings and open paths."""
-    tile = Reader(data)
-    pool = tile.list(tile.text)
-    for _ in range(tile.number()):
-        number, _kind, _importance = tile.number(), tile.number(), tile.signed()
-        properties = dict(tile.list(lambda: (pool[tile.number()][1:], pool[tile.number()][1:])))
-        yield number, properties, *tile.shape()
+def read_parts(data, column, row):
+    pool = data.list(data.text)
+    for _ in range(data.number()):
+        number, _kind, _importance = data.number(), data.number(), data.signed()
+        properties = dict(data.list(lambda: (pool[data.number()][1:], pool[data.number()][1:])))
+        yield Part(number, properties, *data.shape(column * TILE, row * TILE))
 
 
-def read_map(data):
-    """Yields each tile's zoom, column, row, bytes and dropped ids."""
+def read_tiles(data):
     magic, size, checksum = struct.unpack_from("<8sQI", data)
     index, body = Reader(data[20:20 + size]), data[20 + size:]
     assert magic == b"TOURMAP1" and zlib.crc32(index.getvalue()) == checksum
@@ -98,7 +102,8 @@ def read_map(data):
         zoom, row, first, last = index.number(), index.signed(), index.signed(), index.signed()
         tile = stored[index.number()]
         for column in range(first, last + 1):
-            yield zoom, column, row, tile, dropped.get(at, [])
+            parts = list(read_parts(Reader(tile), column, row))
+            yield Tile(zoom, column, row, tile, parts, dropped.get(at, []))
 
 
 def crossings(rings, step):
@@ -138,77 +143,142 @@ def check_fill(wanted, drawn, thinned_out, margin):
                     assert gap < margin, f"the fill is wrong at {x}, {y}"
 
 
-region = list(make_region())
-essential = {feature["id"] for feature in region if feature["kind"] in ("shelter", "hazard")}
-options = f"-o map --max-zoom {MAX_ZOOM} --tile-size {TILE} --limit {LIMIT}".split()
-subprocess.run([os.environ["PROGRAM"], "build", "-", *options], check=True,
-               input="\n".join(map(json.dumps, region)).encode())
+def run(*arguments, **options):
+    return subprocess.run([os.environ["PROGRAM"], *arguments], check=True, stdout=subprocess.PIPE,
+                          **options).stdout.decode().splitlines()
 
-accounted_for, road_ends, drops = set(), collections.Counter(), []
-fills, thinned_out = collections.defaultdict(list), collections.defaultdict(set)
-for zoom, column, row, tile, dropped in read_map(open("map", "rb").read()):
-    assert len(tile) <= LIMIT and essential.isdisjoint(dropped)
-    best_dropped = max((region[number]["importance"] for number in dropped), default=0)
-    accounted_for.update((zoom, number) for number in dropped)
-    for number in dropped:
-        thinned_out[zoom, number].add((column, row))
-        drops.append(f"{zoom}/{column}/{row}: {region[number]['kind']} {number}, "
-                     f'importance {region[number]["importance"]}, "place {number}"')
-    for number, properties, rings, paths in read_tile(tile):
-        source = region[number]
-        accounted_for.add((zoom, number))
-        assert properties == source.get("properties", {})
-        assert number in essential or source["importance"] >= best_dropped
-        rings, paths = ([[(column * TILE + x, row * TILE + y) for x, y in path] for path in local]
-                        for local in (rings, paths))
-        fills[zoom, number] += rings
-        if "point" in source:
-            assert paths == [[tuple(value >> (MAX_ZOOM - zoom) for value in source["point"])]]
-        if number == MAIN_ROAD:
-            road_ends.update((zoom, path[0]) for path in paths)
-            road_ends.subtract((zoom, path[-1]) for path in paths)
 
-assert len(accounted_for) == COUNT * (MAX_ZOOM + 1)
-assert len(road_ends) > 500 and not any(road_ends.values()), "the ring road has a gap"
-for zoom, number in accounted_for:
-    shift, area = MAX_ZOOM - zoom, region[number].get("area", [])
-    wanted = [[(x >> shift, y >> shift) for x, y in ring] for ring in area]
-    margin = 1 if number in essential else 2  # for rounding, and then for simplifying
-    check_fill(wanted, fills[zoom, number], thinned_out[zoom, number], margin)
+def build(region, *options):
+    """Returns the lines of the summary, and the map's tiles."""
+    usual = f"-o map --max-zoom {MAX_ZOOM} --tile-size {TILE} --limit {LIMIT}".split()
+    summary = run("build", "-", *usual, *options, input="\n".join(map(json.dumps, region)).encode())
+    return summary, list(read_tiles(open("map", "rb").read()))
 
-listed = subprocess.run([os.environ["PROGRAM"], "omitted", "map"], check=True, capture_output=True)
-assert drops and listed.stdout.decode().splitlines() == drops
 
-# With rules, the deepest zoom is as it was, and the others have just what's due.
-rules = [{"kind": "sight", "from": 30}, {"below": 90, "from": 2}, {"properties": ["*"], "from": 3}]
-with open("rules", "w") as file:
-    file.write("\n".join(map(json.dumps, rules)))
-plain = list(read_map(open("map", "rb").read()))
-built = subprocess.run([os.environ["PROGRAM"], "build", "-", *options, "--rules", "rules"],
-                       check=True, capture_output=True,
-                       input="\n".join(map(json.dumps, region)).encode())
-ruled = {(zoom, column, row): (tile, dropped)
-         for zoom, column, row, tile, dropped in read_map(open("map", "rb").read())}
+def is_essential(feature):
+    return feature["kind"] in ("shelter", "hazard")
 
-first_zoom = [0 if feature["id"] in essential else MAX_ZOOM if feature["kind"] == "sight"
-              else 2 if feature["importance"] < 90 else 0 for feature in region]
-named = sum("properties" in feature for feature in region if feature["id"] not in essential)
-assert built.stdout.decode().splitlines()[-3:] == [
-    f"rule 1: {first_zoom.count(MAX_ZOOM):,} features",
-    f"rule 2: {first_zoom.count(2):,} features",
-    f"rule 3: {named:,} features"]
 
-for zoom, column, row, plain_tile, plain_dropped in plain:
-    if zoom == MAX_ZOOM:
-        assert ruled.pop((zoom, column, row)) == (plain_tile, plain_dropped)
-        continue
-    reaching = [part[0] for part in read_tile(plain_tile)] + plain_dropped
-    if due := [number for number in reaching if first_zoom[number] <= zoom]:
-        tile, dropped = ruled.pop((zoom, column, row))
-        assert len(tile) <= LIMIT and essential.isdisjoint(dropped)
-        assert [part[0] for part in read_tile(tile)] + dropped == due
-        for number, properties, *_ in read_tile(tile):
-            are_due = zoom >= 3 or number in essential
-            assert properties == (region[number].get("properties", {}) if are_due else {})
+def shown_or_listed(tile):
+    return [part.number for part in tile.parts] + tile.dropped
 
-assert not ruled, "a tile that only held-back features reach is in the map"
+
+def check_tiles_fit_and_keep_warnings(region, tiles):
+    for tile in tiles:
+        assert len(tile.data) <= LIMIT
+        assert not any(is_essential(region[number]) for number in tile.dropped)
+
+
+def check_least_important_go_first(region, tiles):
+    for tile in tiles:
+        best_dropped = max((region[number]["importance"] for number in tile.dropped), default=0)
+        for source in (region[part.number] for part in tile.parts):
+            assert is_essential(source) or source["importance"] >= best_dropped
+
+
+def check_properties_and_points(region, tiles):
+    for tile in tiles:
+        for part in tile.parts:
+            source, shift = region[part.number], MAX_ZOOM - tile.zoom
+            assert part.properties == source.get("properties", {})
+            if "point" in source:
+                assert part.paths == [[tuple(value >> shift for value in source["point"])]]
+
+
+def check_nothing_vanishes(tiles):
+    accounted_for = {(tile.zoom, number) for tile in tiles for number in shown_or_listed(tile)}
+    assert len(accounted_for) == COUNT * (MAX_ZOOM + 1)
+
+
+def check_ring_road_has_no_gap(tiles):
+    ends = collections.Counter()
+    for tile in tiles:
+        paths = [path for part in tile.parts if part.number == MAIN_ROAD for path in part.paths]
+        ends.update((tile.zoom, path[0]) for path in paths)
+        ends.subtract((tile.zoom, path[-1]) for path in paths)
+    assert len(ends) > 500 and not any(ends.values()), "the ring road has a gap"
+
+
+def check_every_fill(region, tiles):
+    fills, thinned_out = collections.defaultdict(list), collections.defaultdict(set)
+    for tile in tiles:
+        for part in tile.parts:
+            fills[tile.zoom, part.number] += part.rings
+        for number in tile.dropped:
+            thinned_out[tile.zoom, number].add((tile.column, tile.row))
+
+    for zoom in range(MAX_ZOOM + 1):
+        for number, source in enumerate(region):
+            shift, area = MAX_ZOOM - zoom, source.get("area", [])
+            wanted = [[(x >> shift, y >> shift) for x, y in ring] for ring in area]
+            margin = 1 if is_essential(source) else 2  # for rounding, and then for simplifying
+            check_fill(wanted, fills[zoom, number], thinned_out[zoom, number], margin)
+
+
+def check_omitted_lists_what_was_dropped(region, tiles):
+    drops = [f"{tile.zoom}/{tile.column}/{tile.row}: {region[number]['kind']} {number}, "
+             f'importance {region[number]["importance"]}, "place {number}"'
+             for tile in tiles for number in tile.dropped]
+    assert drops and run("omitted", "map") == drops
+
+
+def first_zoom(feature):
+    """What RULES should decide."""
+    if is_essential(feature):
+        return 0
+    return MAX_ZOOM if feature["kind"] == "sight" else 2 if feature["importance"] < 90 else 0
+
+
+def check_summary_counts_each_rule(region, summary):
+    counts = collections.Counter(map(first_zoom, region))
+    named = sum("properties" in feature for feature in region if not is_essential(feature))
+    assert summary[-3:] == [f"rule 1: {counts[MAX_ZOOM]:,} features",
+                            f"rule 2: {counts[2]:,} features",
+                            f"rule 3: {named:,} features"]
+
+
+def check_deepest_zoom_is_untouched(plain, ruled):
+    assert ([tile for tile in ruled if tile.zoom == MAX_ZOOM]
+            == [tile for tile in plain if tile.zoom == MAX_ZOOM])
+
+
+def check_tiles_have_just_the_features_due(region, plain, ruled):
+    """A tile that only held-back features reach isn't in the map at all."""
+    def reaching(tiles):
+        return {(tile.zoom, tile.column, tile.row): shown_or_listed(tile) for tile in tiles}
+
+    due = {place: [number for number in numbers if first_zoom(region[number]) <= place[0]]
+           for place, numbers in reaching(plain).items()}
+    assert reaching(ruled) == {place: numbers for place, numbers in due.items() if numbers}
+
+
+def check_tiles_have_just_the_properties_due(region, ruled):
+    for tile in ruled:
+        for part in tile.parts:
+            source = region[part.number]
+            are_due = tile.zoom >= 3 or is_essential(source)
+            assert part.properties == (source.get("properties", {}) if are_due else {})
+
+
+def main():
+    region = list(make_region())
+    _, plain = build(region)
+    check_tiles_fit_and_keep_warnings(region, plain)
+    check_least_important_go_first(region, plain)
+    check_properties_and_points(region, plain)
+    check_nothing_vanishes(plain)
+    check_ring_road_has_no_gap(plain)
+    check_every_fill(region, plain)
+    check_omitted_lists_what_was_dropped(region, plain)
+
+    with open("rules", "w") as file:
+        file.write("\n".join(map(json.dumps, RULES)))
+    summary, ruled = build(region, "--rules", "rules")
+    check_tiles_fit_and_keep_warnings(region, ruled)
+    check_summary_counts_each_rule(region, summary)
+    check_deepest_zoom_is_untouched(plain, ruled)
+    check_tiles_have_just_the_features_due(region, plain, ruled)
+    check_tiles_have_just_the_properties_due(region, ruled)
+
+
+main()
