@@ -1,4 +1,4 @@
-// Keeps a hole from being drawn as ground, once simplifying has left the ring around it too thin.
+// Finds the holes that would be drawn as ground, once the ring around them is too thin to fill.
 import ./areas
 import ./bounds { Bounds }
 import ./geometry { Ring, Shape, Stroke }
@@ -71,7 +71,7 @@ fn reaches_outside(edit surveyor: Surveyor, stroke: Stroke) -> Bool {
 
 // If the simplified area fills nothing but its holes, returns it without those, or anything in
 // them.
-pub fn outline_without(area: Shape, simple: Shape) -> Shape? {
+pub fn drop_if_only_they_fill(area: Shape, simple: Shape) -> Shape? {
   require simple.rings.size == area.rings.size, simple.strokes.size == area.strokes.size
   claim result != Shape {}
 
@@ -87,14 +87,7 @@ pub fn outline_without(area: Shape, simple: Shape) -> Shape? {
   }
 
   for at, ring in simple.rings {
-    if is_inner[at] { continue }
-
-    // Filled, a moat's outer bank would flood all that's inside it.
-    if areas.encloses_anything(ring) {
-      shape.strokes.push(geometry.outline(ring))
-    } else {
-      shape.rings.push(ring)
-    }
+    if not is_inner[at] { shape.rings.push(ring) }
   }
 
   if shape == Shape {} { none } else { shape }

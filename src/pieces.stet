@@ -3,10 +3,10 @@ import ./areas
 import ./features { Feature }
 import ./geometry { Ring, Shape, Stroke }
 import ./grid { Cell, Run, TileSize }
-import ./holes
 import ./shore { Shore }
 import ./simplify { Halvings, Tolerance }
 import ./strokes { Stretch }
+import ./thin_areas
 
 // The feature draws this shape in each tile of the run. So a sea needs time and memory for its
 // coast, and hardly any for its open water.
@@ -127,20 +127,20 @@ fn add_piece(edit pieces: List<Piece>, run: Run, take shape: Shape) {
   }
 }
 
-fn cut_shape(shape: Shape, size: TileSize) -> List<Piece> {
-  claim are_real(result) and (shape.strokes.is_empty() or not result.is_empty())
-  claim every line in shape.strokes {
+fn cut_shape(fill: [Ring], lines: [Stroke], size: TileSize) -> List<Piece> {
+  claim are_real(result) and (lines.is_empty() or not result.is_empty())
+  claim every line in lines {
     any route: List<Stretch> {
       strokes.is_route(route, line, size)
         and (every stretch in route { is_traced(stretch, result) })
-        and (shape != Shape { strokes: [line] } or draw_just(result, route))
+        and (not fill.is_empty() or lines.size > 1 or draw_just(result, route))
     }
   }
 
-  var pieces = List<Piece>(), unplaced = strokes_by_cell(shape.strokes, size)
+  var pieces = List<Piece>(), unplaced = strokes_by_cell(lines, size)
   spec all = unplaced
-  areas.cut(shape.rings, unplaced.keys(), size, (run, rings) => {
-    invariant are_real(pieces) and (not shape.rings.is_empty() or pieces.is_empty())
+  areas.cut(fill, unplaced.keys(), size, (run, rings) => {
+    invariant are_real(pieces) and (not fill.is_empty() or pieces.is_empty())
     invariant every stretch: Stretch {
       if is_filed(stretch, all) { is_filed(stretch, unplaced) or is_traced(stretch, pieces) }
     }
@@ -157,7 +157,7 @@ fn cut_shape(shape: Shape, size: TileSize) -> List<Piece> {
 
   for cell, here in unplaced {
     invariant are_real(pieces)
-    invariant if shape.rings.is_empty() {
+    invariant if fill.is_empty() {
       every place: Cell, drawn: Shape {
         if have(pieces, place, drawn) { drawn.rings.is_empty() }
       }
@@ -170,7 +170,7 @@ fn cut_shape(shape: Shape, size: TileSize) -> List<Piece> {
     }
 
     invariant every stretch: Stretch {
-      if shape.rings.is_empty() and is_drawn(stretch, pieces) { is_filed(stretch, all) }
+      if fill.is_empty() and is_drawn(stretch, pieces) { is_filed(stretch, all) }
     }
 
     add_piece(edit pieces, Run.of(cell), Shape { strokes: here })
@@ -181,15 +181,10 @@ fn cut_shape(shape: Shape, size: TileSize) -> List<Piece> {
   }
 
   prove every part: Stretch {
-    if shape.rings.is_empty() { is_drawn(part, pieces) == is_filed(part, all) }
+    if fill.is_empty() { is_drawn(part, pieces) == is_filed(part, all) }
   }
 
   pieces
-}
-
-// With its outlines, an area still shows where it's too thin or too small to fill.
-fn with_outlines(shape: Shape) -> Shape {
-  Shape { ..shape, strokes: shape.strokes + shape.rings.map(geometry.outline) }
 }
 
 // No two of the pieces share a tile.
@@ -237,14 +232,6 @@ pub fn cut(
 
   // A shortcut could take a hazard out of a tile that it reaches, so it gets no tolerance.
   leeway = if feature.kind.is_essential { 0 } else { tolerance }
-  var shape = simplify.for_zoom(feature.shape, halvings, leeway)
-  if feature.kind.keeps_thin_parts { return cut_shape(with_outlines(shape), size) }
-  if holes.outline_without(feature.shape, shape) is some(plain) { shape = plain }
-  if shape.rings.is_empty() { return cut_shape(shape, size) }
-
-  // An area's strokes are thin parts, so they only show if nothing is filled.
-  thin_parts = replace(edit shape.strokes, [])
-  pieces = cut_shape(shape, size)
-  if not pieces.is_empty() { return pieces }
-  cut_shape(with_outlines(Shape { ..shape, strokes: thin_parts }), size)
+  simple = simplify.for_zoom(feature.shape, halvings, leeway)
+  thin_areas.show(feature, simple, (fill, lines) => cut_shape(fill, lines, size))
 }
