@@ -54,7 +54,7 @@ fn corners(points: [Point]) -> Ring? {
 }
 
 fn follows_border(ring: Ring, size: TileSize) -> Bool {
-  geometry.sides(ring).all(((a, b)) => grid.is_along_border(a, b, size))
+  geometry.sides([ring]).all(side => grid.is_along_border(side, size))
 }
 
 fn whole_tile(size: TileSize) -> Ring {

@@ -57,8 +57,10 @@ test "the visits grow with an area's shore, and not with what it covers" (
   pairs: samples.CoarsePairs,
 ) {
   ring: Ring = pairs.map(((x, y)) => Point { x: 100 * x, y: 100 * y })
-  shore_tiles =
-    geometry.sides(ring).sum(((a, b)) => ((b.x - a.x).abs() + (b.y - a.y).abs()) / 3 + 4)
+  shore_tiles = geometry.sides([ring]).list().sum(side => {
+    ((side.to.x - side.from.x).abs() + (side.to.y - side.from.y).abs()) / 3 + 4
+  })
+
   var visits = 0
   cut([ring], [], 3, (_, _) => visits += 1)
   expect visits <= 2 * shore_tiles

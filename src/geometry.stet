@@ -5,7 +5,9 @@
 pub const max_coordinate = 1_000_000_000
 
 pub type Coordinate = Int where -max_coordinate <= it <= max_coordinate
-pub data Point { x: Coordinate, y: Coordinate }
+
+// Points are ordered from west to east, and then from north to south.
+pub data Point is Ordered { x: Coordinate, y: Coordinate }
 
 // Points that are joined in order. A stroke of one point is a dot.
 pub type Stroke = List<Point> where it.size >= 1
@@ -20,21 +22,39 @@ pub data Shape { rings: List<Ring> = [], strokes: List<Stroke> = [] }
 // The stroke that goes once around a ring.
 pub fn outline(ring: Ring) -> Stroke { ring + [ring[0]] }
 
-pub fn sides(ring: Ring) -> List<(Point, Point)> {
-  List.filled_by(ring.size, at => (ring[at], ring[(at + 1) % ring.size]))
+// The side that leads from one corner of a ring to the next, or a stretch of that side. `ring` and
+// `corner` are positions, in the area and in the ring.
+pub data Side { from: Point, to: Point, ring: Size, corner: Size }
+
+pub fn Side.of(rings: [Ring], ring: Size, corner: Size) -> Side {
+  next = if corner + 1 < rings[ring].size { corner + 1 } else { 0 }
+  Side { from: rings[ring][corner], to: rings[ring][next], ring, corner }
 }
 
-// A side of an area, with the position of its ring.
-pub data Side { from: Point, to: Point, ring: Size }
+// The stretch between two of the side's points. It runs the side's own way, whichever is first.
+pub fn Side.between(self, a: Point, b: Point) -> Side {
+  (from, to) = if (a < b) == (@from < @to) { (a, b) } else { (b, a) }
+  Side { ..self, from, to }
+}
 
-pub fn sides_of_area(rings: [Ring]) -> List<Side> {
-  var all = List<Side>()
-  for ring, corners in rings {
-    for (from, to) in sides(corners) { all.push(Side { from, to, ring }) }
+pub type Sides { rings: [Ring], ring: Size = 0, corner: Size = 0 }
+
+pub Sides is Iterator {
+  fn next(edit self) -> Side? {
+    if @ring == @rings.size { return none }
+    side = Side.of(@rings, @ring, @corner)
+    @corner += 1
+    if @corner == @rings[@ring].size {
+      @ring += 1
+      @corner = 0
+    }
+
+    side
   }
-
-  all
 }
+
+// Goes around each ring in turn.
+pub fn sides(rings: [Ring]) -> Sides { Sides { rings } }
 
 // Positive if the point is to the right of the line, 0 if it's on it, and negative to the left.
 pub fn cross(from: Point, to: Point, point: Point) -> Int {

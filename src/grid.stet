@@ -1,5 +1,5 @@
 // The tiles of one zoom level. Tile 0/0 has its north-west corner at the origin.
-import ./geometry { Point, max_coordinate }
+import ./geometry { Point, Side, max_coordinate }
 
 pub type TileSize = Int where 1 <= it <= max_coordinate
 
@@ -26,7 +26,8 @@ pub fn Cell.local(self, point: Point, size: TileSize) -> Point {
   Point { x: point.x - @column * size, y: point.y - @row * size }
 }
 
-// Whether two points, measured from a tile's corner, are on the same edge of it.
-pub fn is_along_border(a: Point, b: Point, size: TileSize) -> Bool {
+// Whether a side, measured from a tile's corner, lies along an edge of it.
+pub fn is_along_border(side: Side, size: TileSize) -> Bool {
+  (a, b) = (side.from, side.to)
   (a.x == b.x and (a.x == 0 or a.x == size)) or (a.y == b.y and (a.y == 0 or a.y == size))
 }

@@ -37,7 +37,7 @@ fn could_be_holes(rings: [Ring], is_filling: [Bool]) -> Bool {
 // Says which rings lie wholly within others. Returns none unless the rings that still fill do so
 // only where the area is blank. Every patch of ground is seen, since it's just east of some side.
 fn inner_rings(edit surveyor: Surveyor, rings: [Ring], is_filling: [Bool]) -> List<Bool>? {
-  var sides = geometry.sides_of_area(rings)
+  var sides = geometry.sides(rings).list()
   sides.sort_by_int(side => survey.walking_order(side.from))
   var fills_hole = false, fills_ground = false
   var is_ever_alone = List.filled(rings.size, false)
@@ -47,7 +47,7 @@ fn inner_rings(edit surveyor: Surveyor, rings: [Ring], is_filling: [Bool]) -> Li
       if not enclosing.is_empty() { is_ever_enclosed[side.ring] = true }
       if enclosing.size == 1 { is_ever_alone[enclosing.key_at(0)] = true }
       if enclosing.count(ring => is_filling[ring]) % 2 == 1 {
-        if enclosing.size % 2 == 1 { fills_ground = true } else { fills_hole = true }
+        if survey.is_filled(enclosing) { fills_ground = true } else { fills_hole = true }
       }
     })
 
@@ -78,7 +78,7 @@ pub fn drop_if_only_they_fill(area: Shape, simple: Shape) -> Shape? {
   if area.rings.size < 2 { return none }
   is_filling = still_filling(simple.rings)
   if not could_be_holes(area.rings, is_filling) { return none }
-  var surveyor = Surveyor.of(geometry.sides_of_area(area.rings))
+  var surveyor = Surveyor.of(geometry.sides(area.rings).list())
   is_inner = try inner_rings(edit surveyor, area.rings, is_filling)
 
   var shape = Shape {}

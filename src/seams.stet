@@ -8,37 +8,18 @@ import ./survey { Surveyor }
 
 const hash_factor = 0x5851_f42d_4c95_7f2d
 
-// Some of the side that's at this position, running the same way.
-data Part { side: Size, from: Point, to: Point }
-
-// The ends may be given in either order.
-fn Part.of(sides: [Side], side: Size, a: Point, b: Point) -> Part {
-  is_forward = is_rising(a, b) == is_rising(sides[side].from, sides[side].to)
-  if is_forward { Part { side, from: a, to: b } } else { Part { side, from: b, to: a } }
-}
-
-fn is_rising(from: Point, to: Point) -> Bool { (from.x, from.y) < (to.x, to.y) }
-
-// Where the part comes, going around each ring in turn.
-fn Part.place(self, sides: [Side]) -> (Size, Int) {
-  start = sides[@side].from
-  (@side, (@from.x - start.x).abs() + (@from.y - start.y).abs())
-}
-
-// Where an even number of sides lie on one another, the ground is alike on both sides. If it's just
-// one ring that goes there and back, `back` is the other side's position.
-data Overlap { part: Part, back: Size? }
+// A stretch where an even number of sides lie on one another, so that the ground is alike on both
+// sides. If it's just one ring that goes there and back, `back` is the corner of its other side.
+data Overlap { side: Side, back: Size? }
 
 // Most areas have no overlap, and this shows that in a fraction of the time and room. Two lines
 // may share a hash, so a true answer isn't certain.
 fn may_overlap(rings: [Ring]) -> Bool {
   var stretches = List<(Int, Int, Int)>()
-  for ring in rings {
-    for (from, to) in geometry.sides(ring) {
-      if from == to { continue }
-      ((dx, dy, offset, low), (_, _, _, high)) = shore.ends_of(from, to)
-      stretches.push(((dx *% hash_factor +% dy) *% hash_factor +% offset, low, high))
-    }
+  for side in geometry.sides(rings) {
+    if side.from == side.to { continue }
+    ((dx, dy, offset, low), (_, _, _, high)) = shore.ends_of(side.from, side.to)
+    stretches.push(((dx *% hash_factor +% dy) *% hash_factor +% offset, low, high))
   }
 
   stretches.sort()
@@ -48,7 +29,8 @@ fn may_overlap(rings: [Ring]) -> Bool {
 }
 
 // Splits the sides wherever an overlap begins or ends. Returns the shore, and the overlaps.
-fn split(sides: [Side]) -> (List<Part>, List<Overlap>) {
+fn split(rings: [Ring]) -> (List<Side>, List<Overlap>) {
+  sides = geometry.sides(rings).filter(side => side.from != side.to)
   var ends = List<(Mark, Size)>()
   for at, side in sides {
     (low, high) = shore.ends_of(side.from, side.to)
@@ -56,18 +38,19 @@ fn split(sides: [Side]) -> (List<Part>, List<Overlap>) {
   }
 
   ends.sort()
-  var shore_parts = List<Part>(), overlaps = List<Overlap>()
+  var shore_sides = List<Side>(), overlaps = List<Overlap>()
   var open = Set<Size>(), last = Point { x: 0, y: 0 }
   for (_, at) in ends {
     (from, to) = (sides[at].from, sides[at].to)
-    here = if open.has(at) == is_rising(from, to) { to } else { from }
+    here = if open.has(at) == (from < to) { to } else { from }
     if not open.is_empty() and here != last {
-      part = Part.of(sides, open.key_at(0), last, here)
+      side = sides[open.key_at(0)].between(last, here)
       if open.size % 2 == 1 {
-        shore_parts.push(part)
+        shore_sides.push(side)
       } else {
-        is_one_ring = open.size == 2 and sides[open.key_at(1)].ring == sides[part.side].ring
-        overlaps.push(Overlap { part, back: if is_one_ring { open.key_at(1) } else { none } })
+        other = sides[open.key_at(1)]
+        is_one_ring = open.size == 2 and other.ring == side.ring
+        overlaps.push(Overlap { side, back: if is_one_ring { other.corner } else { none } })
       }
     }
 
@@ -75,28 +58,39 @@ fn split(sides: [Side]) -> (List<Part>, List<Overlap>) {
     last = here
   }
 
-  (shore_parts, overlaps)
+  (shore_sides, overlaps)
+}
+
+// Where a stretch of a side comes, going around each ring in turn.
+fn place(side: Side, rings: [Ring]) -> (Size, Size, Int) {
+  start = rings[side.ring][side.corner]
+  (side.ring, side.corner, (side.from.x - start.x).abs() + (side.from.y - start.y).abs())
+}
+
+// Whether the second carries on from the first, with no whole side cut out between them.
+fn carries_on(first: Side, second: Side, rings: [Ring]) -> Bool {
+  first.ring == second.ring
+    and first.to == second.from
+    and every at in first.corner + 1..second.corner {
+      rings[first.ring][at] == rings[first.ring][at + 1]
+    }
 }
 
 // A ring breaks into chains wherever something was cut out of it.
-fn chains_of(take parts: List<Part>, sides: [Side]) -> List<Chain> {
-  claim result.is_empty() == (old parts).is_empty()
+fn chains_of(take sides: List<Side>, rings: [Ring]) -> List<Chain> {
+  claim result.is_empty() == (old sides).is_empty()
 
-  parts.sort_by(part => part.place(sides))
+  sides.sort_by(side => place(side, rings))
   var found = List<Chain>()
-  for at, part in parts {
-    previous = parts[max(at - 1, 0)]
-    is_unbroken = at > 0
-      and previous.to == part.from
-      and part.side <= previous.side + 1
-      and sides[part.side].ring == sides[previous.side].ring
-    if not is_unbroken {
-      found.push([part.from, part.to])
+  for at, side in sides {
+    if at == 0 or not carries_on(sides[at - 1], side, rings) {
+      found.push([side.from, side.to])
       continue
     }
 
     edit chain = found[found.size - 1]
-    if part.side == previous.side { chain[chain.size - 1] = part.to } else { chain.push(part.to) }
+    is_same_side = side.corner == sides[at - 1].corner
+    if is_same_side { chain[chain.size - 1] = side.to } else { chain.push(side.to) }
   }
 
   found
@@ -109,26 +103,25 @@ fn true_outline(rings: [Ring]) -> Shape? {
   claim if result is some(shape) { not shape.rings.is_empty() }
 
   if not may_overlap(rings) { return none }
-  sides = geometry.sides_of_area(rings).filter(side => side.from != side.to)
-  var (kept, overlaps) = split(sides)
+  var (kept, overlaps) = split(rings)
   if kept.is_empty() or overlaps.is_empty() { return none }
-  overlaps.sort_by_int(overlap => survey.walking_order(overlap.part.from))
+  overlaps.sort_by_int(overlap => survey.walking_order(overlap.side.from))
 
-  var surveyor = Surveyor.of(kept.map(part => Side { from: part.from, to: part.to, ring: 0 }))
-  var loose = List<Part>(), has_seam = false
-  for Overlap { part, back } in overlaps {
-    var blanks = List<Part>(), is_all_blank = true
-    surveyor.walk(part.from, part.to, (from, to, enclosing) => {
-      if enclosing.is_empty() {
-        blanks.push(Part { ..part, from, to })
-      } else {
+  var surveyor = Surveyor.of(kept)
+  var loose = List<Side>(), has_seam = false
+  for Overlap { side, back } in overlaps {
+    var blanks = List<Side>(), is_all_blank = true
+    surveyor.walk(side.from, side.to, (from, to, enclosing) => {
+      if survey.is_filled(enclosing) {
         is_all_blank = false
+      } else {
+        blanks.push(Side { ..side, from, to })
       }
     })
 
     if not is_all_blank { has_seam = true }
-    if is_all_blank and back is some(side) {
-      kept.extend([part, Part.of(sides, side, part.from, part.to)])
+    if is_all_blank and back is some(corner) {
+      kept.extend([side, Side.of(rings, side.ring, corner).between(side.from, side.to)])
     } else {
       loose.append(blanks)
     }
@@ -136,8 +129,8 @@ fn true_outline(rings: [Ring]) -> Shape? {
 
   if not has_seam { return none }
   dots = rings.filter(ring => ring.all(corner => corner == ring[0]))
-  strokes: List<Stroke> = chains_of(loose, sides).map(chain => chain)
-  Shape { rings: chains.join(chains_of(kept, sides)) + dots, strokes }
+  strokes: List<Stroke> = chains_of(loose, rings).map(chain => chain)
+  Shape { rings: chains.join(chains_of(kept, rings)) + dots, strokes }
 }
 
 pub fn remove(take feature: Feature) -> Feature {

@@ -13,7 +13,7 @@ pub type Shore { marks: List<Mark> }
 pub fn ends_of(a: Point, b: Point) -> (Mark, Mark) {
   require a != b
 
-  (from, to) = if (a.x, a.y) < (b.x, b.y) { (a, b) } else { (b, a) }
+  (from, to) = if a < b { (a, b) } else { (b, a) }
   steps = (to.x - from.x).gcd(to.y - from.y)
   (dx, dy) = ((to.x - from.x) / steps, (to.y - from.y) / steps)
   offset = dy * from.x - dx * from.y
@@ -22,9 +22,9 @@ pub fn ends_of(a: Point, b: Point) -> (Mark, Mark) {
 
 pub fn Shore.of(rings: [Ring]) -> Shore {
   var ends = List<Mark>()
-  for (a, b) in rings.flat_map(geometry.sides) {
-    if a == b { continue }
-    (low, high) = ends_of(a, b)
+  for side in geometry.sides(rings) {
+    if side.from == side.to { continue }
+    (low, high) = ends_of(side.from, side.to)
     ends.extend([low, high])
   }
 

@@ -1,4 +1,4 @@
-import ./geometry { Shape, max_coordinate }
+import ./geometry { Shape, Side, max_coordinate }
 import ./samples { CoarseRings, coarse_rings, points }
 import ./viewer
 
@@ -22,7 +22,7 @@ test "a side is shore just if a viewer would fill the ground all along it" (draw
   rings = coarse_rings(drawn)
   shore = Shore.of(rings)
   expect shore.is_empty() == not viewer.is_visible(Shape { rings })
-  for (a, b) in rings.flat_map(geometry.sides) {
-    expect shore.has([a, b]) == (a != b and viewer.is_shore(rings, a, b))
+  for Side { from, to, .. } in geometry.sides(rings) {
+    expect shore.has([from, to]) == (from != to and viewer.is_shore(rings, from, to))
   }
 }

@@ -1,6 +1,6 @@
 // Draws a tile in characters.
 import ./features { Feature, Kind }
-import ./geometry { Point, Ring, Shape, Stroke }
+import ./geometry { Point, Ring, Shape, Side, Stroke }
 import ./grid { TileSize }
 
 // In characters. No terminal is wider.
@@ -104,15 +104,15 @@ fn Canvas.draw_stroke(edit self, stroke: Stroke, kind: Kind) {
   }
 }
 
-fn Canvas.fill_row(edit self, row: Int, sides: [(Point, Point)], kind: Kind) {
+fn Canvas.fill_row(edit self, row: Int, sides: [Side], kind: Kind) {
   // Scaled by this, the middle of the row is at a whole number.
   scale = 2 * @rows.size
   middle = (2 * row + 1) * @size
   var crossings = List<F64>()
-  for (a, b) in sides {
-    if (a.y * scale <= middle) == (b.y * scale <= middle) { continue }
-    share = F64(middle - a.y * scale) / F64((b.y - a.y) * scale)
-    crossings.push((F64(a.x) + share * F64(b.x - a.x)) * F64(@width) / F64(@size))
+  for Side { from, to, .. } in sides {
+    if (from.y * scale <= middle) == (to.y * scale <= middle) { continue }
+    share = F64(middle - from.y * scale) / F64((to.y - from.y) * scale)
+    crossings.push((F64(from.x) + share * F64(to.x - from.x)) * F64(@width) / F64(@size))
   }
 
   if crossings.is_empty() { return }
@@ -124,10 +124,10 @@ fn Canvas.fill_row(edit self, row: Int, sides: [(Point, Point)], kind: Kind) {
 
 // The shore is drawn too, so that an area smaller than a character still shows.
 fn Canvas.draw_area(edit self, rings: [Ring], kind: Kind) {
-  sides = rings.flat_map(geometry.sides)
+  sides = geometry.sides(rings).list()
   for row in 0..@rows.size { @fill_row(row, sides, kind) }
-  for (a, b) in sides {
-    if not grid.is_along_border(a, b, @size) { @draw_segment(a, b, kind) }
+  for side in sides {
+    if not grid.is_along_border(side, @size) { @draw_segment(side.from, side.to, kind) }
   }
 }
 

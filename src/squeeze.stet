@@ -1,5 +1,5 @@
 // Narrows one row of an area, so that each run of tiles with no shore in it is cut as one tile.
-import ./geometry { Point, Ring }
+import ./geometry { Point, Ring, Side }
 import ./grid { Cell, Run, TileSize }
 
 // Each run goes from one of the starts up to the next. The first stays where it is.
@@ -9,13 +9,11 @@ pub type Squeeze { starts: List<Int>, size: TileSize }
 // singles, is a run by itself. So the shore is only moved by whole tiles, and keeps its shape.
 pub fn Squeeze.of(strip: [Ring], singles: [Cell], size: TileSize) -> Squeeze {
   var starts = singles.flat_map(cell => [cell.column, cell.column + 1])
-  for ring in strip {
-    for (a, b) in geometry.sides(ring) {
-      is_along_row = a.y == b.y and a.y % size == 0
-      if is_along_row { continue }
-      (west, east) = (min(a.x, b.x).floor_div(size), max(a.x, b.x).floor_div(size))
-      for column in west..=east + 1 { starts.push(column) }
-    }
+  for Side { from, to, .. } in geometry.sides(strip) {
+    is_along_row = from.y == to.y and from.y % size == 0
+    if is_along_row { continue }
+    (west, east) = (min(from.x, to.x).floor_div(size), max(from.x, to.x).floor_div(size))
+    for column in west..=east + 1 { starts.push(column) }
   }
 
   starts.sort()

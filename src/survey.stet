@@ -72,10 +72,13 @@ fn crossing(from: Point, to: Point, side: Side) -> Share? {
 
 pub type Surveyor { sides: Cluster, place: Point, enclosing: Set<Size> }
 
-// The sides have to make closed loops. Nothing encloses the place where the surveyor starts.
+// The sides have to make closed loops. Nothing encloses the place where the surveyor starts. If the
+// loops are spliced from stretches of several rings, ask only whether the ground `is_filled`.
 pub fn Surveyor.of(take sides: List<Side>) -> Surveyor {
   Surveyor { sides: Cluster.of(sides), place: Point { x: max_coordinate, y: 0 }, enclosing: Set() }
 }
+
+pub fn is_filled(enclosing: Set<Size>) -> Bool { enclosing.size % 2 == 1 }
 
 // Sorting walks by this keeps the way between them short. It interleaves the coordinates' bits.
 pub fn walking_order(start: Point) -> Int {

@@ -9,7 +9,7 @@ fn parts_of(edit surveyor: Surveyor, from: Point, to: Point) -> List<(Point, Poi
 }
 
 fn described(rings: [Ring], from: Point, to: Point) -> List<Text> {
-  var surveyor = Surveyor.of(geometry.sides_of_area(rings))
+  var surveyor = Surveyor.of(geometry.sides(rings).list())
   parts_of(edit surveyor, from, to).map(((a, b, around)) => "{a.x},{a.y} {b.x},{b.y} {around}")
 }
 
@@ -39,8 +39,8 @@ test "wherever it has been, a surveyor ends each walk within the rings that a vi
   stops: CoarsePairs,
 ) {
   rings = coarse_rings(drawn) + [points([(0, 0), (18, 0), (18, 18), (0, 18)])]
-  var surveyor = Surveyor.of(geometry.sides_of_area(rings))
-  for (from, to) in geometry.sides(coarse_rings([stops])[0]).reversed() {
+  var surveyor = Surveyor.of(geometry.sides(rings).list())
+  for Side { from, to, .. } in geometry.sides(coarse_rings([stops])).list().reversed() {
     last = parts_of(edit surveyor, from, to).last() else panic("a walk has a part")
     spot = Spot {
       x: F64(to.x) + 1e-3 * F64(from.x - to.x) + 1e-7,
