@@ -96,19 +96,18 @@ fn chains_of(take sides: List<Side>, rings: [Ring]) -> List<Chain> {
   found
 }
 
-// Returns none if the area has no seam. An overlap with blank ground on both sides is part of the
-// true outline. A ring's own spike stays in that ring. Any other becomes a stroke, since rings that
-// were made of those could come to fill something when they're simplified.
-fn true_outline(rings: [Ring]) -> Shape? {
-  claim if result is some(shape) { not shape.rings.is_empty() }
+// What's left of an area's sides once its seams are out. An overlap with blank ground on both sides
+// is part of the true outline. A ring's own spike stays in that ring. Any other is loose, since
+// rings that were made of those could come to fill something when they're simplified.
+data Remains { in_rings: List<Side>, loose: List<Side> = [] }
 
-  if not may_overlap(rings) { return none }
-  var (kept, overlaps) = split(rings)
-  if kept.is_empty() or overlaps.is_empty() { return none }
-  overlaps.sort_by_int(overlap => survey.walking_order(overlap.side.from))
+// Walks along each overlap, and leaves out its stretches on filled ground. Returns none if there
+// aren't any.
+fn survey_overlaps(take shore_sides: List<Side>, overlaps: [Overlap], rings: [Ring]) -> Remains? {
+  claim if result is some(remains) { remains.in_rings.size >= (old shore_sides).size }
 
-  var surveyor = Surveyor.of(kept)
-  var loose = List<Side>(), has_seam = false
+  var surveyor = Surveyor.of(shore_sides)
+  var remains = Remains { in_rings: shore_sides }, has_seam = false
   for Overlap { side, back } in overlaps {
     var blanks = List<Side>(), is_all_blank = true
     surveyor.walk(side.from, side.to, (from, to, enclosing) => {
@@ -121,16 +120,34 @@ fn true_outline(rings: [Ring]) -> Shape? {
 
     if not is_all_blank { has_seam = true }
     if is_all_blank and back is some(corner) {
-      kept.extend([side, Side.of(rings, side.ring, corner).between(side.from, side.to)])
+      remains.in_rings.extend([side, Side.of(rings, side.ring, corner).between(side.from, side.to)])
     } else {
-      loose.append(blanks)
+      remains.loose.append(blanks)
     }
   }
 
-  if not has_seam { return none }
+  if has_seam { remains } else { none }
+}
+
+// A ring that's just a dot had no side to split, so it's taken as it was.
+fn rebuild(take remains: Remains, rings: [Ring]) -> Shape {
+  claim (old remains).in_rings.is_empty() or not result.rings.is_empty()
+
+  Remains { in_rings, loose } = take remains
   dots = rings.filter(ring => ring.all(corner => corner == ring[0]))
   strokes: List<Stroke> = chains_of(loose, rings).map(chain => chain)
-  Shape { rings: chains.join(chains_of(kept, rings)) + dots, strokes }
+  Shape { rings: chains.join(chains_of(in_rings, rings)) + dots, strokes }
+}
+
+// Returns none if the area has no seam.
+fn true_outline(rings: [Ring]) -> Shape? {
+  claim if result is some(shape) { not shape.rings.is_empty() }
+
+  if not may_overlap(rings) { return none }
+  var (shore_sides, overlaps) = split(rings)
+  if shore_sides.is_empty() or overlaps.is_empty() { return none }
+  overlaps.sort_by_int(overlap => survey.walking_order(overlap.side.from))
+  rebuild(try survey_overlaps(shore_sides, overlaps, rings), rings)
 }
 
 pub fn remove(take feature: Feature) -> Feature {
