@@ -1,6 +1,6 @@
 // Cuts filled areas into tiles.
 import ./bands { Axis }
-import ./geometry { Point, Ring }
+import ./geometry { Point, Ring, cross }
 import ./grid { Cell, Run, TileSize }
 import ./shore { Shore }
 import ./squeeze { Squeeze }
@@ -23,15 +23,11 @@ fn clip_to_bands(rings: [Ring], axis: Axis, size: TileSize) -> Map<Int, List<Rin
   by_band
 }
 
-fn are_in_line(a: Point, b: Point, c: Point) -> Bool {
-  (b.x - a.x) * (c.y - a.y) == (b.y - a.y) * (c.x - a.x)
-}
-
 // Removes repeats, spikes and points along a side. Returns none if no ring is left.
 fn corners(points: [Point]) -> Ring? {
   var kept = List<Point>()
   for point in points {
-    while kept.size >= 2 and are_in_line(kept[kept.size - 2], kept[kept.size - 1], point) {
+    while kept.size >= 2 and cross(kept[kept.size - 2], kept[kept.size - 1], point) == 0 {
       kept.truncate(kept.size - 1)
     }
 
@@ -41,9 +37,9 @@ fn corners(points: [Point]) -> Ring? {
   // The same again, where the end joins the start.
   var first = 0, last = kept.size - 1
   while last - first >= 2 {
-    if are_in_line(kept[last - 1], kept[last], kept[first]) {
+    if cross(kept[last - 1], kept[last], kept[first]) == 0 {
       last -= 1
-    } else if are_in_line(kept[last], kept[first], kept[first + 1]) {
+    } else if cross(kept[last], kept[first], kept[first + 1]) == 0 {
       first += 1
     } else {
       return copy kept[first..last + 1]

@@ -3,35 +3,43 @@
 import ./chains { Chain }
 import ./features { Feature }
 import ./geometry { Point, Ring, Shape, Side, Stroke }
-import ./shore { Mark }
+import ./sets
+import ./shore { Line, Place }
 import ./survey { Surveyor }
-
-const hash_factor = 0x5851_f42d_4c95_7f2d
 
 // A stretch where an even number of sides lie on one another, so that the ground is alike on both
 // sides. If it's just one ring that goes there and back, `back` is the corner of its other side.
 data Overlap { side: Side, back: Size? }
 
-// Most areas have no overlap, and this shows that in a fraction of the time and room. Two lines
-// may share a hash, so a true answer isn't certain.
+// Where a side starts and ends along its line. Two lines may share a hash.
+data Span is Ordered { line_hash: Int, low: Int, high: Int }
+
+const hash_factor = 0x5851_f42d_4c95_7f2d
+
+fn hash_of(line: Line) -> Int {
+  (line.dx *% hash_factor +% line.dy) *% hash_factor +% line.offset
+}
+
+// Most areas have no overlap, and this shows that in a fraction of the time and room. A true answer
+// isn't certain.
 fn may_overlap(rings: [Ring]) -> Bool {
-  var stretches = List<(Int, Int, Int)>()
+  var spans = List<Span>()
   for side in geometry.sides(rings) {
     if side.from == side.to { continue }
-    ((dx, dy, offset, low), (_, _, _, high)) = shore.ends_of(side.from, side.to)
-    stretches.push(((dx *% hash_factor +% dy) *% hash_factor +% offset, low, high))
+    (low, high) = shore.ends_of(side.from, side.to)
+    spans.push(Span { line_hash: hash_of(low.line), low: low.along, high: high.along })
   }
 
-  stretches.sort()
-  any at in 1..stretches.size {
-    stretches[at].0 == stretches[at - 1].0 and stretches[at].1 < stretches[at - 1].2
+  spans.sort()
+  any at in 1..spans.size {
+    spans[at].line_hash == spans[at - 1].line_hash and spans[at].low < spans[at - 1].high
   }
 }
 
 // Splits the sides wherever an overlap begins or ends. Returns the shore, and the overlaps.
 fn split(rings: [Ring]) -> (List<Side>, List<Overlap>) {
   sides = geometry.sides(rings).filter(side => side.from != side.to)
-  var ends = List<(Mark, Size)>()
+  var ends = List<(Place, Size)>()
   for at, side in sides {
     (low, high) = shore.ends_of(side.from, side.to)
     ends.extend([(low, at), (high, at)])
@@ -54,7 +62,7 @@ fn split(rings: [Ring]) -> (List<Side>, List<Overlap>) {
       }
     }
 
-    if not open.add(at) { open.swap_remove(at) }
+    sets.toggle(edit open, at)
     last = here
   }
 
@@ -62,7 +70,7 @@ fn split(rings: [Ring]) -> (List<Side>, List<Overlap>) {
 }
 
 // Where a stretch of a side comes, going around each ring in turn.
-fn place(side: Side, rings: [Ring]) -> (Size, Size, Int) {
+fn order_in_area(side: Side, rings: [Ring]) -> (Size, Size, Int) {
   start = rings[side.ring][side.corner]
   (side.ring, side.corner, (side.from.x - start.x).abs() + (side.from.y - start.y).abs())
 }
@@ -80,7 +88,7 @@ fn carries_on(first: Side, second: Side, rings: [Ring]) -> Bool {
 fn chains_of(take sides: List<Side>, rings: [Ring]) -> List<Chain> {
   claim result.is_empty() == (old sides).is_empty()
 
-  sides.sort_by(side => place(side, rings))
+  sides.sort_by(side => order_in_area(side, rings))
   var found = List<Chain>()
   for at, side in sides {
     if at == 0 or not carries_on(sides[at - 1], side, rings) {

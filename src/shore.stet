@@ -2,49 +2,53 @@
 // on each other cancel, as the banks of a narrow moat do once they're rounded.
 import ./geometry { Point, Ring, Stroke }
 
-// Three numbers that identify a straight line, and then a position along it.
-pub type Mark = (Int, Int, Int, Int)
+// A straight line with no ends. It goes by steps of dx and dy, which have no common factor, and the
+// offset tells it from the lines that are parallel to it.
+pub data Line is Ordered { dx: Int, dy: Int, offset: Int }
 
-// The marks are sorted, and the shore runs from the first to the second, from the third to the
+// A place on a line. Sorting puts each line's places together, in the order of their points.
+pub data Place is Ordered { line: Line, along: Int }
+
+// The ends are sorted, and the shore runs from the first to the second, from the third to the
 // fourth, and so on.
-pub type Shore { marks: List<Mark> }
+pub type Shore { ends: List<Place> }
 
-// The two ends of a side, with the lower first.
-pub fn ends_of(a: Point, b: Point) -> (Mark, Mark) {
+// The two ends of a segment, with the lower first.
+pub fn ends_of(a: Point, b: Point) -> (Place, Place) {
   require a != b
 
-  (from, to) = if a < b { (a, b) } else { (b, a) }
-  steps = (to.x - from.x).gcd(to.y - from.y)
-  (dx, dy) = ((to.x - from.x) / steps, (to.y - from.y) / steps)
-  offset = dy * from.x - dx * from.y
-  ((dx, dy, offset, dx * from.x + dy * from.y), (dx, dy, offset, dx * to.x + dy * to.y))
+  (low, high) = if a < b { (a, b) } else { (b, a) }
+  steps = (high.x - low.x).gcd(high.y - low.y)
+  (dx, dy) = ((high.x - low.x) / steps, (high.y - low.y) / steps)
+  line = Line { dx, dy, offset: dy * low.x - dx * low.y }
+  (Place { line, along: dx * low.x + dy * low.y }, Place { line, along: dx * high.x + dy * high.y })
 }
 
 pub fn Shore.of(rings: [Ring]) -> Shore {
-  var ends = List<Mark>()
+  var all_ends = List<Place>()
   for side in geometry.sides(rings) {
     if side.from == side.to { continue }
     (low, high) = ends_of(side.from, side.to)
-    ends.extend([low, high])
+    all_ends.extend([low, high])
   }
 
-  ends.sort()
-  var marks = List<Mark>()
-  for end in ends {
-    if marks.last() == end { marks.truncate(marks.size - 1) } else { marks.push(end) }
+  all_ends.sort()
+  var ends = List<Place>()
+  for end in all_ends {
+    if ends.last() == end { ends.truncate(ends.size - 1) } else { ends.push(end) }
   }
 
-  Shore { marks }
+  Shore { ends }
 }
 
 // Rings with no shore fill nothing.
-pub fn Shore.is_empty(self) -> Bool { @marks.is_empty() }
+pub fn Shore.is_empty(self) -> Bool { @ends.is_empty() }
 
 fn Shore.has_segment(self, a: Point, b: Point) -> Bool {
   if a == b { return false }
   (low, high) = ends_of(a, b)
-  next = @marks.partition_point(mark => mark <= low)
-  next % 2 == 1 and high <= @marks[next]
+  next = @ends.partition_point(end => end <= low)
+  next % 2 == 1 and high <= @ends[next]
 }
 
 // Whether the stroke runs along the shore for all of its length. A dot never does.

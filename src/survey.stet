@@ -2,6 +2,7 @@
 // hair east of the grid, and far less than a hair south, so it's never on a side or at a corner.
 import ./bounds { Bounds }
 import ./geometry { Point, Side, cross, max_coordinate }
+import ./sets
 
 // Sides that are near each other, so that a walk can pass by all of them at once.
 type Cluster { bounds: Bounds, sides: List<Side> = [], halves: List<Cluster> = [] }
@@ -91,15 +92,11 @@ pub fn walking_order(start: Point) -> Int {
   order
 }
 
-fn toggle(edit rings: Set<Size>, ring: Size) {
-  if not rings.add(ring) { rings.swap_remove(ring) }
-}
-
 // Visits the parts between crossings in order, each with the rings that enclose it. A part's ends
 // are rounded to the grid.
 pub fn Surveyor.walk(edit self, from: Point, to: Point, visit: fn(Point, Point, Set<Size>)) {
   @sides.each_near(@place, from, side => {
-    if crossing(@place, from, side) is not none { toggle(edit @enclosing, side.ring) }
+    if crossing(@place, from, side) is not none { sets.toggle(edit @enclosing, side.ring) }
   })
 
   var crossings = List<(Share, Size)>()
@@ -114,7 +111,7 @@ pub fn Surveyor.walk(edit self, from: Point, to: Point, visit: fn(Point, Point, 
       visit(done.nearest_point(from, to), share.nearest_point(from, to), @enclosing)
     }
 
-    toggle(edit @enclosing, ring)
+    sets.toggle(edit @enclosing, ring)
     done = share
   }
 
