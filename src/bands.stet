@@ -5,7 +5,7 @@ import ./grid { TileSize }
 // Slicing along x gives columns, and along y gives rows. A band is either.
 pub type Axis = x | y
 
-// A part of a stroke that stays in one band.
+// As much of a stroke as stays in one band.
 pub data Section { band: Int, points: Stroke }
 
 fn Axis.position(self, point: Point) -> Coordinate {
@@ -52,11 +52,11 @@ fn crossing(from: Point, to: Point, axis: Axis, edge: Coordinate) -> Point {
   claim axis.position(result) == edge
   claim if axis is :x { min(from.y, to.y) <= result.y <= max(from.y, to.y) }
 
-  part = (edge - axis.position(from)).abs()
+  along = (edge - axis.position(from)).abs()
   whole = (axis.position(to) - axis.position(from)).abs()
   match axis {
-    :x => Point { x: edge, y: interpolate(from.y, to.y, part, whole) }
-    :y => Point { x: interpolate(from.x, to.x, part, whole), y: edge }
+    :x => Point { x: edge, y: interpolate(from.y, to.y, along, whole) }
+    :y => Point { x: interpolate(from.x, to.x, along, whole), y: edge }
   }
 }
 

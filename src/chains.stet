@@ -1,4 +1,4 @@
-// Joins what's left of an area's rings, once parts are cut out of them, into rings again.
+// Joins what's left of an area's rings, once stretches are cut out of them, into rings again.
 import ./geometry { Point, Ring, cross }
 
 // Corners that follow each other in a ring, with no repeats side by side.

@@ -61,12 +61,12 @@ pub fn cross(from: Point, to: Point, point: Point) -> Int {
   (to.x - from.x) * (point.y - from.y) - (to.y - from.y) * (point.x - from.x)
 }
 
-// The whole number that's nearest to `part / whole` of the way from start to end. A half rounds up,
-// so the answer is the same from either end.
-pub fn interpolate(start: Coordinate, end: Coordinate, part: Int, whole: Int) -> Coordinate {
-  require 0 <= part <= whole, 1 <= whole <= 2 * max_coordinate
+// The whole number that's nearest to `along / whole` of the way from start to end. A half rounds
+// up, so the answer is the same from either end.
+pub fn interpolate(start: Coordinate, end: Coordinate, along: Int, whole: Int) -> Coordinate {
+  require 0 <= along <= whole, 1 <= whole <= 2 * max_coordinate
   claim min(start, end) <= result <= max(start, end)
-  claim -whole <= 2 * ((result - start) * whole - (end - start) * part) <= whole
+  claim -whole <= 2 * ((result - start) * whole - (end - start) * along) <= whole
 
-  start + (2 * (end - start) * part + whole).floor_div(2 * whole)
+  start + (2 * (end - start) * along + whole).floor_div(2 * whole)
 }

@@ -65,8 +65,9 @@ spec fn has_route(
 ) -> Bool {
   any route: List<Stretch> {
     strokes.is_route(route, line, size)
-      and (every part in route { is_filed(part, by_cell) })
-      and (not is_alone or every part: Stretch { is_filed(part, by_cell) == route.has(part) })
+      and (every stretch in route { is_filed(stretch, by_cell) })
+      and (not is_alone
+        or every stretch: Stretch { is_filed(stretch, by_cell) == route.has(stretch) })
   }
 }
 
@@ -83,8 +84,8 @@ fn strokes_by_cell(all_strokes: [Stroke], size: TileSize) -> Map<Cell, List<Stro
     spec earlier = by_cell
     route = strokes.cut(stroke, size)
     for at, stretch in route {
-      invariant every part: Stretch {
-        is_filed(part, by_cell) == (is_filed(part, earlier) or route[..at].has(part))
+      invariant every other: Stretch {
+        is_filed(other, by_cell) == (is_filed(other, earlier) or route[..at].has(other))
       }
 
       by_cell.get_or_insert(stretch.cell, []).push(stretch.points)
@@ -149,10 +150,10 @@ fn cut_shape(fill: [Ring], lines: [Stroke], size: TileSize) -> List<Piece> {
       if is_filed(stretch, unplaced) { is_filed(stretch, all) }
     }
 
-    var part = Shape { rings }
+    var drawn = Shape { rings }
     cell = Cell { column: run.first_column, row: run.row }
-    if unplaced.swap_remove(cell) is some(here) { part.strokes = strokes_beyond(rings, here) }
-    add_piece(edit pieces, run, part)
+    if unplaced.swap_remove(cell) is some(here) { drawn.strokes = strokes_beyond(rings, here) }
+    add_piece(edit pieces, run, drawn)
   })
 
   for cell, here in unplaced {
@@ -176,12 +177,12 @@ fn cut_shape(fill: [Ring], lines: [Stroke], size: TileSize) -> List<Piece> {
     add_piece(edit pieces, Run.of(cell), Shape { strokes: here })
   }
 
-  prove every part: Stretch {
-    if is_filed(part, all) { is_traced(part, pieces) }
+  prove every stretch: Stretch {
+    if is_filed(stretch, all) { is_traced(stretch, pieces) }
   }
 
-  prove every part: Stretch {
-    if fill.is_empty() { is_drawn(part, pieces) == is_filed(part, all) }
+  prove every stretch: Stretch {
+    if fill.is_empty() { is_drawn(stretch, pieces) == is_filed(stretch, all) }
   }
 
   pieces

@@ -39,7 +39,7 @@ spec fn Source.stored(self, zoom: Zoom, count: Int) -> [Property] {
   }
 }
 
-// The feature as a tile of this zoom stores it, where it has this shape.
+// A part is a feature as one tile stores it: with its shape there, and that zoom's properties.
 pub spec fn Source.part(self, zoom: Zoom, shape: Shape) -> Feature {
   Feature { ..@feature, properties: @stored(zoom, @feature.properties.size), shape }
 }

@@ -19,15 +19,15 @@ spec fn is_within(east: Int, south: Int, distance: Int) -> Bool {
 }
 
 // Whether the point is within the tolerance of an end of the segment, or of the place that's
-// `part / whole` of the way along it.
+// `along / whole` of the way along it.
 spec fn is_near(point: Point, from: Point, to: Point, tolerance: Int) -> Bool {
   opaque
   (dx, dy, x, y) = (to.x - from.x, to.y - from.y, point.x - from.x, point.y - from.y)
-  (part, whole) = (x * dx + y * dy, dx * dx + dy * dy)
+  (along, whole) = (x * dx + y * dy, dx * dx + dy * dy)
   is_within(x, y, tolerance)
     or is_within(point.x - to.x, point.y - to.y, tolerance)
-    or (0 < part < whole
-      and is_within(x * whole - dx * part, y * whole - dy * part, tolerance * whole))
+    or (0 < along < whole
+      and is_within(x * whole - dx * along, y * whole - dy * along, tolerance * whole))
 }
 
 spec fn passes_near(line: [Point], point: Point, tolerance: Int) -> Bool {

@@ -3,7 +3,7 @@ import ./bands
 import ./geometry { Point, Stroke }
 import ./grid { Cell, TileSize }
 
-// A part of a stroke that stays in one tile. Its points are measured from that tile's corner.
+// As much of a stroke as stays in one tile. Its points are measured from that tile's corner.
 pub data Stretch { cell: Cell, points: Stroke }
 
 // Where one of its points is on the zoom level's grid.

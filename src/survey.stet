@@ -1,4 +1,4 @@
-// Walks across an area, and says which of its rings enclose each part of the way. The walk keeps a
+// Walks across an area, and says which of its rings enclose each leg of the way. The walk keeps a
 // hair east of the grid, and far less than a hair south, so it's never on a side or at a corner.
 import ./bounds { Bounds }
 import ./geometry { Point, Side, cross, max_coordinate }
@@ -47,16 +47,16 @@ fn is_right_of(from: Point, to: Point, point: Point, nudge: Int) -> Bool {
 }
 
 // How far along a walk something is, as an exact fraction.
-data Share { part: Int, whole: Int }
+data Share { along: Int, whole: Int }
 
 fn Share.is_before(self, other: Share) -> Bool {
-  i128(@part) * other.whole < i128(other.part) * @whole
+  i128(@along) * other.whole < i128(other.along) * @whole
 }
 
 fn Share.nearest_point(self, from: Point, to: Point) -> Point {
   (some(east), some(south)) = (
-    (to.x - from.x).mul_div(@part, @whole, :half_even),
-    (to.y - from.y).mul_div(@part, @whole, :half_even),
+    (to.x - from.x).mul_div(@along, @whole, :half_even),
+    (to.y - from.y).mul_div(@along, @whole, :half_even),
   ) else panic("a share is from 0 to 1")
   Point { x: from.x + east, y: from.y + south }
 }
@@ -68,7 +68,7 @@ fn crossing(from: Point, to: Point, side: Side) -> Share? {
   }
 
   (before, after) = (cross(side.from, side.to, from).abs(), cross(side.from, side.to, to).abs())
-  Share { part: before, whole: before + after }
+  Share { along: before, whole: before + after }
 }
 
 pub type Surveyor { sides: Cluster, place: Point, enclosing: Set<Size> }
@@ -92,7 +92,7 @@ pub fn walking_order(start: Point) -> Int {
   order
 }
 
-// Visits the parts between crossings in order, each with the rings that enclose it. A part's ends
+// Visits the legs between crossings in order, each with the rings that enclose it. A leg's ends
 // are rounded to the grid.
 pub fn Surveyor.walk(edit self, from: Point, to: Point, visit: fn(Point, Point, Set<Size>)) {
   @sides.each_near(@place, from, side => {
@@ -105,7 +105,7 @@ pub fn Surveyor.walk(edit self, from: Point, to: Point, visit: fn(Point, Point, 
   })
 
   crossings.sort_with((a, b) => a.0.is_before(b.0))
-  var done = Share { part: 0, whole: 1 }
+  var done = Share { along: 0, whole: 1 }
   for (share, ring) in crossings {
     if done.is_before(share) {
       visit(done.nearest_point(from, to), share.nearest_point(from, to), @enclosing)
@@ -115,6 +115,6 @@ pub fn Surveyor.walk(edit self, from: Point, to: Point, visit: fn(Point, Point, 
     done = share
   }
 
-  if done.part < done.whole { visit(done.nearest_point(from, to), to, @enclosing) }
+  if done.along < done.whole { visit(done.nearest_point(from, to), to, @enclosing) }
   @place = to
 }

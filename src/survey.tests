@@ -2,15 +2,15 @@ import ./geometry { Ring }
 import ./samples { CoarsePairs, CoarseRings, coarse_rings, points }
 import ./viewer { Spot }
 
-fn parts_of(edit surveyor: Surveyor, from: Point, to: Point) -> List<(Point, Point, List<Size>)> {
-  var parts = List<(Point, Point, List<Size>)>()
-  surveyor.walk(from, to, (start, end, rings) => parts.push((start, end, rings.keys().sorted())))
-  parts
+fn legs_of(edit surveyor: Surveyor, from: Point, to: Point) -> List<(Point, Point, List<Size>)> {
+  var legs = List<(Point, Point, List<Size>)>()
+  surveyor.walk(from, to, (start, end, rings) => legs.push((start, end, rings.keys().sorted())))
+  legs
 }
 
 fn described(rings: [Ring], from: Point, to: Point) -> List<Text> {
   var surveyor = Surveyor.of(geometry.sides(rings).list())
-  parts_of(edit surveyor, from, to).map(((a, b, around)) => "{a.x},{a.y} {b.x},{b.y} {around}")
+  legs_of(edit surveyor, from, to).map(((a, b, around)) => "{a.x},{a.y} {b.x},{b.y} {around}")
 }
 
 test "a walk is split where it crosses a ring, at the nearest point of the grid" {
@@ -41,7 +41,7 @@ test "wherever it has been, a surveyor ends each walk within the rings that a vi
   rings = coarse_rings(drawn) + [points([(0, 0), (18, 0), (18, 18), (0, 18)])]
   var surveyor = Surveyor.of(geometry.sides(rings).list())
   for Side { from, to, .. } in geometry.sides(coarse_rings([stops])).list().reversed() {
-    last = parts_of(edit surveyor, from, to).last() else panic("a walk has a part")
+    last = legs_of(edit surveyor, from, to).last() else panic("a walk has a leg")
     spot = Spot {
       x: F64(to.x) + 1e-3 * F64(from.x - to.x) + 1e-7,
       y: F64(to.y) + 1e-3 * F64(from.y - to.y) + 1e-10,
