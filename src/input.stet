@@ -1,12 +1,8 @@
 // Reads features from JSON Lines, one feature on each line.
-import format
 import json { Json }
-import ./features { Feature, Id, Kind, Property, Value }
+import ./features { Feature, Id, Kind }
 import ./geometry { Coordinate, Point, Shape }
-
-const byte_order_mark = "\u{feff}"
-
-pub data BadLine { number: Int, reason: Text }
+import ./json_lines { Line, Object, UnknownFields }
 
 type Pair = (Coordinate, Coordinate)
 type LinePairs = List<Pair> where it.size >= 2, "needs at least 2 points"
@@ -20,8 +16,8 @@ data Record is Json {
   point: Pair?,
   line: LinePairs?,
   area: AreaRings?,
-  properties: Map<Text, json.Tree> = Map(),
-  unknown: format.Flat<Map<Text, json.Tree>>,
+  properties: Object = Map(),
+  unknown: UnknownFields,
 }
 
 fn points_of(pairs: [Pair]) -> List<Point> { pairs.map(((x, y)) => Point { x, y }) }
@@ -36,49 +32,24 @@ fn Record.shape(self) -> Shape? {
   }
 }
 
-pub fn value_of(tree: json.Tree) -> Value? {
-  match tree {
-    :text(text) => :text(text)
-    :number(number) => :number(number.source)
-    :bool(flag) => :flag(flag)
-    else => none
-  }
+// Unlike a rule's decoder, this one is lenient: it takes a null for a missing field. It would also
+// take half of a surrogate pair for U+FFFD, so that's refused first.
+fn decode(line: Line) -> Record {
+  if json.has_lone_surrogate(line.text) { fail line.bad("has half of a surrogate pair") }
+  json.decode<Record>(line.text) catch e { fail line.bad("{e}") }
 }
 
-fn parse_line(line: [u8], number: Int) -> Feature {
-  // The decoder would read it as U+FFFD.
-  if json.has_lone_surrogate(line) {
-    fail BadLine { number, reason: "has half of a surrogate pair" }
-  }
-
-  record = json.decode<Record>(line) catch e { fail BadLine { number, reason: "{e}" } }
-  if record.unknown.value.keys().first() is some(name) {
-    fail BadLine { number, reason: "{json.quote(name)} isn't a known field" }
-  }
-
-  shape = record.shape()
-    else fail BadLine { number, reason: "needs exactly one of point, line and area" }
-
-  var properties = List<Property>()
-  for key, tree in record.properties {
-    value = value_of(tree) else fail BadLine {
-      number,
-      reason: "property {json.quote(key)} must be a string, a number, true or false",
-    }
-
-    properties.push(Property { key, value })
-  }
-
+fn parse_feature(line: Line) -> Feature {
+  record = decode(line)
+  line.refuse_unknown(record.unknown)
+  shape = record.shape() else fail line.bad("needs exactly one of point, line and area")
+  properties = line.properties_of(record.properties, "property")
   Feature { id: record.id, kind: record.kind, importance: record.importance, properties, shape }
 }
 
 // A point counts as a line.
 spec fn is_line_or_area(shape: Shape) -> Bool {
   shape.strokes.size == if shape.rings.is_empty() { 1 } else { 0 }
-}
-
-pub fn lines_of(source: [u8]) -> List<[u8]> {
-  (source.strip_prefix(byte_order_mark) else source).lines()
 }
 
 pub fn parse(source: [u8]) -> List<Feature> {
@@ -90,26 +61,23 @@ pub fn parse(source: [u8]) -> List<Feature> {
 
   // No shelter is lost on the way in: each line that isn't blank gives a feature.
   claim if succeeds {
-    result.size == lines_of(source).count(line => not line.trim().is_empty())
+    result.size == json_lines.split(source).count(line => not line.trim().is_empty())
   }
 
-  lines = lines_of(source)
   var parsed = List<Feature>(), line_of_id = Map<Id, Int>()
-  for index, line in lines {
-    invariant parsed.size == lines[..index].count(done => not done.trim().is_empty())
+  for done, line in json_lines.lines_of(:features, source) {
+    invariant parsed.size == done
     invariant features.have_distinct_ids(parsed)
     invariant every earlier in parsed {
       line_of_id.has(earlier.id) and is_line_or_area(earlier.shape)
     }
 
-    if line.trim().is_empty() { continue }
-    number = index + 1
-    feature = parse_line(line, number)
+    feature = parse_feature(line)
     if line_of_id.get(feature.id) is some(earlier) {
-      fail BadLine { number, reason: "id {feature.id} is already used on line {earlier}" }
+      fail line.bad("id {feature.id} is already used on line {earlier}")
     }
 
-    line_of_id[feature.id] = number
+    line_of_id[feature.id] = line.number
     parsed.push(feature)
   }
 

@@ -1,3 +1,5 @@
+import ./features { Property }
+
 fn refusal(source: Str) -> Text {
   _ = parse(source) catch e { return "{e.number}: {e.reason}" }
   "accepted"

@@ -10,6 +10,7 @@ import ./features { Feature }
 import ./grid { TileSize }
 import ./index { Entry, Index, Settings, Zoom }
 import ./input
+import ./json_lines { BadLine }
 import ./reports
 import ./rules { Rule }
 import ./schedule { Schedule }
@@ -243,8 +244,7 @@ fn main() -> u8 {
     match e {
       OutIsInput(_) => cli.report(cli.invalid("tourtiles", "--out is the input"))
       OutIsNotAMap(_) => cli.report(cli.invalid("tourtiles", "--out exists and isn't a map"))
-      rules.BadRule(bad) => complain(:bad_data, "rules line {bad.line}: {bad.reason}")
-      input.BadLine(bad) => complain(:bad_data, "line {bad.number}: {bad.reason}")
+      BadLine(bad) => complain(:bad_data, "{bad.file.line_name} {bad.number}: {bad.reason}")
       NoFeatures(_) => complain(:bad_data, "the input has no features")
       archive.NotAMap(_) => complain(:bad_data, "this isn't a map file")
       wire.Damaged(_) => complain(:bad_data, "the map file is damaged")

@@ -1,9 +1,8 @@
 // Rules say from which zoom features and properties show. A file has one on each line, in JSON.
-import format
 import json { Json }
 import ./features { Feature, Kind, Property }
 import ./index { Zoom }
-import ./input
+import ./json_lines { Line, Object, UnknownFields }
 
 pub data Rule {
   line: Int,
@@ -61,58 +60,45 @@ pub fn matching(rules: [Rule], feature: Feature) -> List<Size> {
   found
 }
 
-pub data BadRule { line: Int, reason: Text }
-
 type Names = List<Text> where it.size >= 1, "needs at least 1 name"
 
 data Record {
   from: Zoom,
   kind: Kind?,
   below: Int?,
-  required: Map<Text, json.Tree> = Map(),
+  required: Object = Map(),
   properties: Names?,
-  unknown: format.Flat<Map<Text, json.Tree>>,
+  unknown: UnknownFields,
 }
 
-// If a null passed for a missing field, the rule would hold back more than was meant.
 Record is Json {
-  null_is_none = false
+  null_is_none = false  // Not even an optional field may be null.
   required as "where"
 }
 
-fn parse_line(text: [u8], line: Int) -> Rule {
-  record = json.decode_strict<Record>(text, ignores_unknown_names: true) catch e {
-    fail BadRule { line, reason: "{e}" }
+// Unlike a feature's decoder, this one is strict, and refuses a null. If that passed for a missing
+// field, the rule would hold back more than was meant.
+fn decode(line: Line) -> Record {
+  json.decode_strict<Record>(line.text, ignores_unknown_names: true) catch e {
+    fail line.bad("{e}")
   }
+}
 
-  // The decoder's own complaint wouldn't name the field.
-  if record.unknown.value.keys().first() is some(name) {
-    fail BadRule { line, reason: "{json.quote(name)} isn't a known field" }
-  }
-
+fn parse_rule(line: Line) -> Rule {
+  record = decode(line)
+  line.refuse_unknown(record.unknown)
   if record.kind is some(kind) and kind.is_essential {
-    fail BadRule { line, reason: "no rule can match a {kind.name}, which is at every zoom" }
+    fail line.bad("no rule can match a {kind.name}, which is at every zoom")
   }
 
-  var required = List<Property>()
-  for key, tree in record.required {
-    value = input.value_of(tree) else fail BadRule {
-      line,
-      reason: "\"where\": {json.quote(key)} must be a string, a number, true or false",
-    }
-
-    required.push(Property { key, value })
+  Rule {
+    line: line.number,
+    from: record.from,
+    kind: record.kind,
+    below: record.below,
+    required: line.properties_of(record.required, `"where":`),
+    properties: if record.properties is some(names) { names } else { [] },
   }
-
-  properties: List<Text> = if record.properties is some(names) { names } else { [] }
-  Rule { line, from: record.from, kind: record.kind, below: record.below, required, properties }
 }
 
-pub fn parse(source: [u8]) -> List<Rule> {
-  var parsed = List<Rule>()
-  for at, text in input.lines_of(source) {
-    if not text.trim().is_empty() { parsed.push(parse_line(text, at + 1)) }
-  }
-
-  parsed
-}
+pub fn parse(source: [u8]) -> List<Rule> { json_lines.lines_of(:rules, source).map(parse_rule) }

@@ -1,5 +1,5 @@
 fn refusal(source: Str) -> Text {
-  _ = parse(source) catch e { return "{e.line}: {e.reason}" }
+  _ = parse(source) catch e { return "{e.number}: {e.reason}" }
   "accepted"
 }
 
