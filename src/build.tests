@@ -7,6 +7,7 @@ import ./grid { Cell }
 import ./rules { Rule }
 import ./samples { Near, Patchwork, near_points }
 import ./schedule { Schedule }
+import ./seams
 import ./sketch
 import ./thinning { SizeLimit }
 import ./tile
@@ -53,7 +54,8 @@ fn features_of(scene: Scene) -> List<Feature> {
 }
 
 fn map_bytes(sources: [Feature], settings: Settings, all_rules: [Rule] = []) -> List<u8> {
-  build_map(Schedule.of(sources, all_rules, settings.max_zoom).sources, settings).bytes
+  plan = Schedule.of(seams.remove_all(sources), all_rules, settings.max_zoom)
+  build_map(plan.sources, settings).bytes
 }
 
 data Found { contents: List<Feature>, dropped: List<Label>, stored: Size, is_oversized: Bool }

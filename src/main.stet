@@ -14,6 +14,7 @@ import ./json_lines { BadLine }
 import ./reports
 import ./rules { Rule }
 import ./schedule { Schedule }
+import ./seams
 import ./simplify { Tolerance }
 import ./sketch { Width }
 import ./thinning { SizeLimit }
@@ -158,11 +159,14 @@ fn read_inputs(source: Path?, rules_file: Path?, out: Path) -> (List<Feature>, L
 }
 
 fn run_build(source: cli.FileOrDash, options: BuildOptions) -> u8 {
-  // The map is built from all that was read, with the rules and options that were given.
+  // The map is built from all that was read, less its seams, with the rules and options that were
+  // given.
   claim before build_map(sources, settings) {
     last input.parse returned parsed
+      and last seams.remove_all returned outlined
       and last read_rules returned given
-      and schedule.is_schedule_of(sources, parsed, given, options.max_zoom)
+      and seams.are_removed(outlined, parsed)
+      and schedule.is_schedule_of(sources, outlined, given, options.max_zoom)
       and schedule.have_distinct_ids(sources)
       and (settings.max_zoom, settings.tile_size) == (options.max_zoom, options.tile_size)
       and (settings.tolerance, settings.limit) == (options.tolerance, options.limit)
@@ -186,7 +190,7 @@ fn run_build(source: cli.FileOrDash, options: BuildOptions) -> u8 {
   claim Console.print never called
 
   (all_features, all_rules) = read_inputs(source.path(), options.rules?.path(), options.out.path())
-  plan = Schedule.of(all_features, all_rules, options.max_zoom)
+  plan = Schedule.of(seams.remove_all(all_features), all_rules, options.max_zoom)
   packed = build_map(plan.sources, Settings {
     max_zoom: options.max_zoom,
     tile_size: options.tile_size,

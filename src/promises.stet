@@ -1,11 +1,10 @@
 // What a traveler can count on in any map that's built. These join the claims of pieces.cut and
-// build_map, and those on Packed tie a map's tiles to the bytes of its file. A source has no seams,
-// so an area's rings and strokes are its true outline.
+// build_map, and those on Packed tie a map's tiles to the bytes of its file. main takes the seams
+// out before it makes the sources, so an area's rings and strokes are its true outline.
 part of build
 
 import ./geometry { Shape, Stroke }
 import ./rules { Rule }
-import ./seams
 import ./strokes { Stretch }
 
 // Whether this tile of the map holds the part.
@@ -198,30 +197,30 @@ pub proof fn a_feature_is_held_back_until_its_first_zoom(
 }
 
 // Whatever the rules, a tile of the deepest zoom is thinned from the same parts: those of every
-// feature of the input, with all of its properties.
+// feature, with all of its properties.
 pub proof fn no_rule_touches_the_deepest_zoom(
   map: Packed,
   sources: [Source],
   settings: Settings,
-  parsed: [Feature],
+  all_features: [Feature],
   all_rules: [Rule],
   part: Feature,
   cell: Cell,
 ) {
-  require schedule.is_schedule_of(sources, parsed, all_rules, settings.max_zoom)
+  require schedule.is_schedule_of(sources, all_features, all_rules, settings.max_zoom)
   require is_map_of(map, sources, settings)
-  claim shows_or_lists(map, part, settings.max_zoom, cell) == any feature in parsed {
-    any piece in pieces.cut(seams.remove(feature), 0, settings.tolerance, settings.tile_size) {
+  claim shows_or_lists(map, part, settings.max_zoom, cell) == any feature in all_features {
+    any piece in pieces.cut(feature, 0, settings.tolerance, settings.tile_size) {
       piece.run.has(cell) and part == Feature { ..feature, shape: piece.shape }
     }
   }
 
-  prove every at, feature in parsed {
+  prove every at, feature in all_features {
     pieces_at(sources[at], settings.max_zoom, settings)
-      == pieces.cut(seams.remove(feature), 0, settings.tolerance, settings.tile_size)
+      == pieces.cut(feature, 0, settings.tolerance, settings.tile_size)
   }
 
-  prove every at, feature in parsed {
+  prove every at, feature in all_features {
     every shape: Shape {
       sources[at].part(settings.max_zoom, shape) == Feature { ..feature, shape }
     }

@@ -3,9 +3,8 @@ import ./features { Feature, Property }
 import ./geometry { Shape }
 import ./index { Zoom }
 import ./rules { Rule }
-import ./seams
 
-// A feature of the input, less its seams, with its first zoom and that of each of its properties.
+// A feature, with its first zoom and that of each of its properties.
 pub type Source {
   pub readonly feature: Feature,
   pub readonly first_zoom: Zoom,
@@ -140,24 +139,22 @@ pub data Schedule { sources: List<Source>, counts: List<Int> }
 
 pub spec fn is_schedule_of(
   sources: [Source],
-  parsed: [Feature],
+  features: [Feature],
   all_rules: [Rule],
   max_zoom: Zoom,
 ) -> Bool {
-  sources.size == parsed.size and every at, source in sources {
-    seams.remove(parsed[at]) returns _
-      and source.feature == seams.remove(parsed[at])
-      and source.obeys(all_rules, max_zoom)
+  sources.size == features.size and every at, source in sources {
+    source.feature == features[at] and source.obeys(all_rules, max_zoom)
   }
 }
 
-pub fn Schedule.of(take parsed: List<Feature>, all_rules: [Rule], max_zoom: Zoom) -> Schedule {
-  claim is_schedule_of(result.sources, old parsed, all_rules, max_zoom)
+pub fn Schedule.of(take features: List<Feature>, all_rules: [Rule], max_zoom: Zoom) -> Schedule {
+  claim is_schedule_of(result.sources, old features, all_rules, max_zoom)
 
   var sources = List<Source>(), counts = List.filled(all_rules.size, 0)
-  sources.reserve(parsed.size)
-  for feature in take parsed {
-    sources.push(Source.of(seams.remove(feature), all_rules, max_zoom, edit counts))
+  sources.reserve(features.size)
+  for feature in take features {
+    sources.push(Source.of(feature, all_rules, max_zoom, edit counts))
   }
 
   Schedule { sources, counts }

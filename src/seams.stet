@@ -167,3 +167,19 @@ pub fn remove(take feature: Feature) -> Feature {
   if true_outline(feature.shape.rings) is some(shape) { feature.shape = shape }
   feature
 }
+
+// The features are those that were parsed, in order, each less its seams.
+pub spec fn are_removed(features: [Feature], parsed: [Feature]) -> Bool {
+  features.size == parsed.size and every at, feature in features {
+    remove(parsed[at]) returns _ and feature == remove(parsed[at])
+  }
+}
+
+pub fn remove_all(take parsed: List<Feature>) -> List<Feature> {
+  claim are_removed(result, old parsed)
+
+  var features = List<Feature>()
+  features.reserve(parsed.size)
+  for feature in take parsed { features.push(remove(feature)) }
+  features
+}
