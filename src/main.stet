@@ -131,6 +131,11 @@ data OutIsInput {}
 data OutIsNotAMap {}
 data Unwritable { cause: io.Error }
 
+fn check_is_not_input(out: Path, source: Path?, contents: [u8]) {
+  would_lose_input = is_input(out, source, contents) catch cause { fail Unwritable { cause } }
+  if would_lose_input { fail OutIsInput {} }
+}
+
 fn check_replaceable(out: Path) {
   would_lose_data = holds_other_data(out) catch cause { fail Unwritable { cause } }
   if would_lose_data { fail OutIsNotAMap {} }
@@ -138,22 +143,27 @@ fn check_replaceable(out: Path) {
 
 fn read_rules(file: Path?) -> List<Rule> { rules.parse(io.read(file else return [])) }
 
+// What came of reading the features' file, kept so that a failure can wait its turn.
+type Contents = bytes(List<u8>) | unreadable(io.Error)
+
+fn read_contents(source: Path?) -> Contents {
+  :bytes(io.reader_or_stdin(source).read_all() catch cause { return :unreadable(cause) })
+}
+
 // A wrong --out is reported first, then a fault of the rules, and only then one of the features,
 // even that they can't be read.
 fn read_inputs(source: Path?, rules_file: Path?, out: Path) -> (List<Feature>, List<Rule>) {
   claim before input.parse(text) { last io.Reader.read_all returned all and text == all }
 
-  contents = io.reader_or_stdin(source).read_all() catch cause {
-    check_replaceable(out)
-    _ = read_rules(rules_file)
-    fail cause
-  }
-
-  would_lose_input = is_input(out, source, contents) catch cause { fail Unwritable { cause } }
-  if would_lose_input { fail OutIsInput {} }
+  contents = read_contents(source)
+  if contents is :bytes(bytes) { check_is_not_input(out, source, bytes) }
   check_replaceable(out)
   all_rules = read_rules(rules_file)
-  parsed = input.parse(contents)
+  parsed = match contents {
+    :bytes(bytes) => input.parse(bytes)
+    :unreadable(cause) => fail cause
+  }
+
   if parsed.is_empty() { fail NoFeatures {} }
   (parsed, all_rules)
 }
