@@ -3,7 +3,7 @@ import crc
 import io
 import ./grid { Run }
 import ./index { Block, Entry, Index, Settings, Zoom }
-import ./omissions { Omissions }
+import ./omissions { Drops, Omissions }
 import ./pool { Pool }
 import ./schedule { Source }
 import ./thinning { Thinned }
@@ -19,7 +19,7 @@ pub type Writer {
   pub readonly entries: List<Entry> = [],
   pub readonly added: ProofOnly<List<Thinned>> = proof_only([]),
   tiles: Pool = Pool.new(),
-  omitted: Omissions = Omissions.new(),
+  drops: Drops = Drops.new(),
 }
   claim index.are_in_order(@entries)
   claim @added.size == @entries.size
@@ -27,8 +27,8 @@ pub type Writer {
   claim every at, entry in @entries {
     entry.stored < @tiles.items.size and @tiles.items[entry.stored] == @added[at].bytes
   }
-  claim every at, thinned in @added { @omitted.ids(at) == thinned.dropped.map(goes => goes.id) }
-  claim every at: Int { at < @added.size or @omitted.ids(at).is_empty() }
+  claim every at, thinned in @added { @drops.ids(at) == thinned.dropped.map(goes => goes.id) }
+  claim every at: Int { at < @added.size or @drops.ids(at).is_empty() }
 
 pub fn Writer.new(settings: Settings) -> Writer { Writer { settings } }
 
@@ -42,21 +42,16 @@ pub fn Writer.add(edit self, zoom: Zoom, run: Run, thinned: Thinned) {
     and @entries == old @entries + [entry]
 
   for at, feature in thinned.dropped {
-    invariant @omitted.ids(@entries.size) == thinned.dropped[..at].map(goes => goes.id)
+    invariant @drops.ids(@entries.size) == thinned.dropped[..at].map(goes => goes.id)
     invariant every other: Int {
-      other == @entries.size or @omitted.ids(other) == (old @omitted).ids(other)
+      other == @entries.size or @drops.ids(other) == (old @drops).ids(other)
     }
 
-    @omitted.add(@entries.size, feature)
+    @drops.add(@entries.size, feature.id)
   }
 
   @entries.push(Entry { zoom, run, stored: @tiles.add(thinned.bytes) })
   @added = proof_only(@added + [thinned])
-}
-
-// A feature may have been dropped at a zoom where its name is held back.
-pub fn Writer.restore_names(edit self, sources: [Source]) {
-  for source in sources { @omitted.relabel(source.feature) }
 }
 
 // Whether the block of a body has just these bytes.
@@ -93,7 +88,9 @@ pub type Packed {
   }
   // The file lists just what was dropped from each entry.
   claim holds(@body, @index.omissions, @omitted.encode())
-  claim every at, thinned in @tiles { @omitted.ids(at) == thinned.dropped.map(goes => goes.id) }
+  claim every at, thinned in @tiles {
+    @omitted.drops.ids(at) == thinned.dropped.map(goes => goes.id)
+  }
 
 fn append_block(edit body: List<u8>, bytes: [u8]) -> Block {
   block = Block.of(bytes, body.size)
@@ -101,7 +98,8 @@ fn append_block(edit body: List<u8>, bytes: [u8]) -> Block {
   block
 }
 
-pub fn Writer.finish(self) -> Packed {
+// The sources are those that the tiles were made from.
+pub fn Writer.finish(self, sources: [Source]) -> Packed {
   claim result.index.settings == @settings and result.index.entries == @entries
   claim result.tiles == @added
 
@@ -113,9 +111,10 @@ pub fn Writer.finish(self) -> Packed {
     stored.push(append_block(edit body, bytes))
   }
 
-  omitted = append_block(edit body, @omitted.encode())
+  omitted = Omissions.of(@drops, sources)
+  omitted_block = append_block(edit body, omitted.encode())
   prove every at, block in stored { holds(body, block, @tiles.items[at]) }
-  contents = Index { settings: @settings, stored, omissions: omitted, entries: @entries }
+  contents = Index { settings: @settings, stored, omissions: omitted_block, entries: @entries }
   index_bytes = contents.encode()
 
   var header = copy magic.bytes
@@ -125,9 +124,9 @@ pub fn Writer.finish(self) -> Packed {
     body: proof_only(body),
     bytes: header + index_bytes + body,
     index: contents,
-    dropped_count: @omitted.feature_count(),
+    dropped_count: omitted.feature_count(),
     tiles: proof_only(@added),
-    omitted: proof_only(@omitted),
+    omitted: proof_only(omitted),
   }
 }
 

@@ -3,6 +3,7 @@ import ./features { Feature, Label, Property }
 import ./geometry { Shape }
 import ./grid { Cell }
 import ./samples { points }
+import ./schedule { Schedule }
 import ./thinning { fit }
 
 with Fs, Disk, FileInfo, FileControl = FakeDisk.new()
@@ -23,7 +24,7 @@ fn sample() -> Packed {
   writer.add(0, Run.of(Cell { column: 0, row: 0 }), fit([sea, mill], 10))
   writer.add(1, Run { row: -1, first_column: -2, last_column: 5 }, fit([sea], 10))
   writer.add(1, Run.of(Cell { column: 0, row: 0 }), fit([mill], 99))
-  writer.finish()
+  writer.finish(Schedule.of([sea, mill], [], 1).sources)
 }
 
 fn reopen(bytes: [u8]) -> Archive {

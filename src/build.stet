@@ -198,6 +198,5 @@ pub fn build_map(sources: [Source], settings: Settings) -> Packed {
     add_zoom(edit writer, zoom, sources)
   }
 
-  writer.restore_names(sources)
-  writer.finish()
+  writer.finish(sources)
 }

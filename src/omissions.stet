@@ -1,38 +1,50 @@
 // The record of what was dropped from each tile, which is kept in the map file.
-import ./features { Feature, Id, Label }
+import ./features { Id, Label }
+import ./schedule { Source }
 import ./wire { Damaged, Reader }
 
-// A feature is often dropped from many tiles, so its label is kept once.
-pub type Omissions { labels: Map<Id, Label>, ids_by_entry: Map<Int, List<Id>> }
-  claim every id, label in @labels { label.id == id }
+// The ids that were dropped from each entry of the index, by that entry's position.
+pub type Drops { by_entry: Map<Int, List<Id>> }
 
-// The ids that are listed for an entry of the index.
-pub spec fn Omissions.ids(self, entry: Int) -> [Id] {
-  if @ids_by_entry.get(entry) is some(ids) { ids } else { [] }
+pub spec fn Drops.ids(self, entry: Int) -> [Id] {
+  if @by_entry.get(entry) is some(ids) { ids } else { [] }
 }
 
-pub fn Omissions.new() -> Omissions { Omissions { labels: Map(), ids_by_entry: Map() } }
+pub fn Drops.new() -> Drops { Drops { by_entry: Map() } }
 
-// `entry` is a position in the index.
-pub fn Omissions.add(edit self, entry: Size, feature: Feature) {
-  claim @ids(entry) == (old self).ids(entry) + [feature.id]
+pub fn Drops.add(edit self, entry: Size, id: Id) {
+  claim @ids(entry) == (old self).ids(entry) + [id]
   claim every other: Int { other == entry or @ids(other) == (old self).ids(other) }
 
-  if not @labels.has(feature.id) { @labels[feature.id] = feature.label() }
-  @ids_by_entry.get_or_insert(entry, []).push(feature.id)
+  @by_entry.get_or_insert(entry, []).push(id)
 }
 
-// Takes the feature's label afresh, if it's listed.
-pub fn Omissions.relabel(edit self, feature: Feature) {
-  claim every entry: Int { @ids(entry) == (old self).ids(entry) }
+// A feature is often dropped from many tiles, so its label is kept once.
+pub type Omissions { labels: Map<Id, Label>, pub readonly drops: Drops }
+  claim every id, label in @labels { label.id == id }
 
-  if @labels.has(feature.id) { @labels[feature.id] = feature.label() }
+// A label comes from its source, since the part that was dropped may have had its name held back.
+// The file lists the labels in the order that their features were first dropped.
+pub fn Omissions.of(take drops: Drops, sources: [Source]) -> Omissions {
+  claim every entry: Int { result.drops.ids(entry) == (old drops).ids(entry) }
+
+  var dropped = Set<Id>()
+  for _, ids in drops.by_entry { dropped.extend(ids) }
+  var found = sources.filter_map(source => {
+    (try dropped.position(source.feature.id), source.feature.label())
+  })
+
+  found.sort_by_int(((position, _)) => position)
+  var labels = Map<Id, Label>()
+  labels.reserve(found.size)
+  for (_, label) in take found { labels[label.id] = label }
+  Omissions { labels, drops }
 }
 
 pub fn Omissions.dropped_from(self, entry: Size) -> List<Label> {
-  claim result.map(label => label.id) == @ids(entry)
+  claim result.map(label => label.id) == @drops.ids(entry)
 
-  ids = @ids_by_entry.get(entry) else return []
+  ids = @drops.by_entry.get(entry) else return []
   ids.map(id => @labels[id])
 }
 
@@ -49,8 +61,8 @@ pub fn Omissions.encode(self) -> List<u8> {
     wire.put_bytes(edit out, label.name)
   }
 
-  wire.put_number(edit out, @ids_by_entry.size)
-  for entry, ids in @ids_by_entry {
+  wire.put_number(edit out, @drops.by_entry.size)
+  for entry, ids in @drops.by_entry {
     wire.put_number(edit out, entry)
     wire.put_number(edit out, ids.size)
     for id in ids { wire.put_number(edit out, id) }
@@ -70,14 +82,14 @@ fn read_label(edit reader: Reader) -> Label {
 
 pub fn decode(bytes: [u8]) -> Omissions {
   wire.read_all(bytes, reader => {
-    var found = Omissions.new()
+    var found = Omissions { labels: Map(), drops: Drops.new() }
     for label in reader.list(read_label) { found.labels[label.id] = label }
 
     for _ in 0..reader.number() {
       entry = reader.number()
       ids: List<Id> = reader.list(item => item.number())
       if not ids.all(id => found.labels.has(id)) { fail Damaged {} }
-      found.ids_by_entry[entry] = ids
+      found.drops.by_entry[entry] = ids
     }
 
     found
