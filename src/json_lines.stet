@@ -26,6 +26,7 @@ pub fn lines_of(file: File, source: [u8]) -> List<Line> {
 
   texts = split(source)
   var lines = List<Line>()
+  lines.reserve(texts.size)
   for at, text in texts {
     invariant lines.size == texts[..at].count(done => not done.trim().is_empty())
 

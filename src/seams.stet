@@ -4,7 +4,7 @@ import ./chains { Chain }
 import ./features { Feature }
 import ./geometry { Point, Ring, Shape, Side, Stroke }
 import ./sets
-import ./shore { Line, Place }
+import ./shore { Place }
 import ./survey { Surveyor }
 
 // A stretch where an even number of sides lie on one another, so that the ground is alike on both
@@ -16,8 +16,8 @@ data Span is Ordered { line_hash: Int, low: Int, high: Int }
 
 const hash_factor = 0x5851_f42d_4c95_7f2d
 
-fn hash_of(line: Line) -> Int {
-  (line.dx *% hash_factor +% line.dy) *% hash_factor +% line.offset
+fn line_hash(place: Place) -> Int {
+  (place.dx *% hash_factor +% place.dy) *% hash_factor +% place.offset
 }
 
 // Most areas have no overlap, and this shows that in a fraction of the time and room. A true answer
@@ -27,7 +27,7 @@ fn may_overlap(rings: [Ring]) -> Bool {
   for side in geometry.sides(rings) {
     if side.from == side.to { continue }
     (low, high) = shore.ends_of(side.from, side.to)
-    spans.push(Span { line_hash: hash_of(low.line), low: low.along, high: high.along })
+    spans.push(Span { line_hash: line_hash(low), low: low.along, high: high.along })
   }
 
   spans.sort()

@@ -2,12 +2,10 @@
 // on each other cancel, as the banks of a narrow moat do once they're rounded.
 import ./geometry { Point, Ring, Stroke }
 
-// A straight line with no ends. It goes by steps of dx and dy, which have no common factor, and the
-// offset tells it from the lines that are parallel to it.
-pub data Line is Ordered { dx: Int, dy: Int, offset: Int }
-
-// A place on a line. Sorting puts each line's places together, in the order of their points.
-pub data Place is Ordered { line: Line, along: Int }
+// A place along a straight line. The line goes by steps of dx and dy, which have no common factor,
+// and the offset tells it from those that are parallel to it. Sorting puts each line's places
+// together and in order. It's slower if the line is a record of its own.
+pub data Place is Ordered { dx: Int, dy: Int, offset: Int, along: Int }
 
 // The ends are sorted, and the shore runs from the first to the second, from the third to the
 // fourth, and so on.
@@ -20,8 +18,8 @@ pub fn ends_of(a: Point, b: Point) -> (Place, Place) {
   (low, high) = if a < b { (a, b) } else { (b, a) }
   steps = (high.x - low.x).gcd(high.y - low.y)
   (dx, dy) = ((high.x - low.x) / steps, (high.y - low.y) / steps)
-  line = Line { dx, dy, offset: dy * low.x - dx * low.y }
-  (Place { line, along: dx * low.x + dy * low.y }, Place { line, along: dx * high.x + dy * high.y })
+  first = Place { dx, dy, offset: dy * low.x - dx * low.y, along: dx * low.x + dy * low.y }
+  (first, Place { ..first, along: dx * high.x + dy * high.y })
 }
 
 pub fn Shore.of(rings: [Ring]) -> Shore {
