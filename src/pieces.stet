@@ -27,6 +27,11 @@ pub spec fn follows(
   }
 }
 
+// Whether the line is one of the shape's strokes, or goes once around one of its rings.
+pub spec fn is_course_of(line: Stroke, shape: Shape) -> Bool {
+  shape.strokes.has(line) or any ring in shape.rings { line == ring + [ring[0]] }
+}
+
 // Whether a shape has these points as a line, or as the edge of what it fills.
 pub spec fn traces(shape: Shape, points: Stroke) -> Bool {
   shape.strokes.has(points) or (not shape.rings.is_empty() and Shore.of(shape.rings).has(points))
@@ -210,20 +215,11 @@ pub fn cut(
     }
   }
 
-  // The whole outline of a road, a trail or a river shows, and a shelter's or a hazard's has no
-  // shortcuts.
-  claim every ring in feature.shape.rings {
-    if is_warning or feature.kind is :road | :trail | :river {
-      any route: List<Stretch> {
-        follows(route, geometry.outline(ring), halvings, allowed, size)
-          and every stretch in route { is_traced(stretch, result) }
-      }
-    }
-  }
-
-  // So do the strokes that are left of such an area's outline when its seams are taken out.
-  claim every line in feature.shape.strokes {
-    if is_warning or feature.kind is :road | :trail | :river {
+  // All of a road's, a trail's or a river's line or outline shows, and a shelter's or a hazard's
+  // has no shortcuts.
+  claim every line: Stroke {
+    if (is_warning or feature.kind is :road | :trail | :river)
+        and is_course_of(line, feature.shape) {
       any route: List<Stretch> {
         follows(route, line, halvings, allowed, size)
           and every stretch in route { is_traced(stretch, result) }

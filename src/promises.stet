@@ -16,8 +16,28 @@ spec fn shows_or_lists(map: Packed, part: Feature, zoom: Zoom, cell: Cell) -> Bo
   is_accounted_for(part, map.index.entries, map.tiles, zoom, cell)
 }
 
-// Whether the stretch's tile draws it for the feature with this id, or would if it had room.
-spec fn has_stretch(map: Packed, id: Int, zoom: Zoom, stretch: Stretch) -> Bool {
+// Each of a source's pieces is shown or listed in every tile of its run.
+proof fn every_piece_is_in_its_tiles(
+  map: Packed,
+  sources: [Source],
+  settings: Settings,
+  source: Source,
+  zoom: Zoom,
+) {
+  require sources.has(source), zoom <= settings.max_zoom
+  require is_map_of(map, sources, settings)
+  claim every piece in pieces_at(source, zoom, settings) {
+    every cell: Cell {
+      if piece.run.has(cell) {
+        shows_or_lists(map, source.part(zoom, piece.shape), zoom, cell)
+      }
+    }
+  }
+}
+
+// Whether the stretch's tile stores it as a line of the feature with this id, or would if it had
+// room.
+spec fn is_line_or_left_out(map: Packed, id: Int, zoom: Zoom, stretch: Stretch) -> Bool {
   any part: Feature {
     shows_or_lists(map, part, zoom, stretch.cell)
       and part.id == id
@@ -44,33 +64,28 @@ pub proof fn a_line_has_no_gap(
   claim any route: List<Stretch> {
     pieces.follows(route, line, settings.max_zoom - zoom, tolerance, settings.tile_size)
       and every stretch: Stretch {
-        has_stretch(map, source.feature.id, zoom, stretch) == route.has(stretch)
+        is_line_or_left_out(map, source.feature.id, zoom, stretch) == route.has(stretch)
       }
   }
 
+  every_piece_is_in_its_tiles(map, sources, settings, source, zoom)
   cut = pieces_at(source, zoom, settings)
-  prove every piece in cut {
-    every cell: Cell {
-      if piece.run.has(cell) {
-        shows_or_lists(map, source.part(zoom, piece.shape), zoom, cell)
-      }
-    }
-  }
-
   prove every stretch: Stretch {
-    has_stretch(map, source.feature.id, zoom, stretch) == pieces.is_drawn(stretch, cut)
+    is_line_or_left_out(map, source.feature.id, zoom, stretch) == pieces.is_drawn(stretch, cut)
   }
 }
 
-spec fn traces_or_lists(map: Packed, source: Source, zoom: Zoom, stretch: Stretch) -> Bool {
+// Whether the stretch's tile has it as a line or as the edge of a fill, or would if it had room.
+spec fn is_visible_or_left_out(map: Packed, source: Source, zoom: Zoom, stretch: Stretch) -> Bool {
   any shape: Shape {
     shows_or_lists(map, source.part(zoom, shape), zoom, stretch.cell)
       and pieces.traces(shape, stretch.points)
   }
 }
 
-// A road, a trail or a river that's an area keeps its whole outline, however narrow it gets.
-pub proof fn a_wide_road_or_river_has_no_gap(
+// A road, a trail or a river keeps its whole line or, if it's an area, its whole outline, however
+// narrow it gets. It stops short only at a tile that lists it as left out.
+pub proof fn no_road_trail_or_river_has_a_gap(
   map: Packed,
   sources: [Source],
   settings: Settings,
@@ -80,31 +95,30 @@ pub proof fn a_wide_road_or_river_has_no_gap(
 ) {
   require sources.has(source), source.feature.kind is :road | :trail | :river
   require source.first_zoom <= zoom <= settings.max_zoom
-  require source.feature.shape.strokes.has(line)
-    or any ring in source.feature.shape.rings { line == ring + [ring[0]] }
+  require pieces.is_course_of(line, source.feature.shape)
   require is_map_of(map, sources, settings)
 
   spec halvings = settings.max_zoom - zoom
   claim any route: List<Stretch> {
     pieces.follows(route, line, halvings, settings.tolerance, settings.tile_size)
-      and every stretch in route { traces_or_lists(map, source, zoom, stretch) }
+      and every stretch in route { is_visible_or_left_out(map, source, zoom, stretch) }
   }
 
+  every_piece_is_in_its_tiles(map, sources, settings, source, zoom)
   cut = pieces_at(source, zoom, settings)
-  prove every piece in cut {
-    every cell: Cell {
-      if piece.run.has(cell) {
-        shows_or_lists(map, source.part(zoom, piece.shape), zoom, cell)
-      }
-    }
-  }
-
   prove every stretch: Stretch {
-    if pieces.is_traced(stretch, cut) { traces_or_lists(map, source, zoom, stretch) }
+    if pieces.is_traced(stretch, cut) { is_visible_or_left_out(map, source, zoom, stretch) }
   }
 }
 
-spec fn shows_stretch(map: Packed, source: Feature, zoom: Zoom, stretch: Stretch) -> Bool {
+// Whether the stretch's tile really has it, as a line or as the edge of a fill, with no property
+// held back.
+spec fn is_visible_with_all_properties(
+  map: Packed,
+  source: Feature,
+  zoom: Zoom,
+  stretch: Stretch,
+) -> Bool {
   any shape: Shape {
     shows(map, Feature { ..source, shape }, zoom, stretch.cell)
       and pieces.traces(shape, stretch.points)
@@ -122,25 +136,21 @@ pub proof fn no_warning_is_lost(
   zoom: Zoom,
 ) {
   require sources.has(source), source.feature.kind is :shelter | :hazard, zoom <= settings.max_zoom
-  require source.feature.shape.strokes.has(line)
-    or any ring in source.feature.shape.rings { line == ring + [ring[0]] }
+  require pieces.is_course_of(line, source.feature.shape)
   require is_map_of(map, sources, settings)
   claim any route: List<Stretch> {
     pieces.follows(route, line, settings.max_zoom - zoom, 0, settings.tile_size)
-      and every stretch in route { shows_stretch(map, source.feature, zoom, stretch) }
-  }
-
-  cut = pieces_at(source, zoom, settings)
-  prove every piece in cut {
-    every cell: Cell {
-      if piece.run.has(cell) {
-        shows(map, Feature { ..source.feature, shape: piece.shape }, zoom, cell)
+      and every stretch in route {
+        is_visible_with_all_properties(map, source.feature, zoom, stretch)
       }
-    }
   }
 
+  every_piece_is_in_its_tiles(map, sources, settings, source, zoom)
+  cut = pieces_at(source, zoom, settings)
   prove every stretch: Stretch {
-    if pieces.is_traced(stretch, cut) { shows_stretch(map, source.feature, zoom, stretch) }
+    if pieces.is_traced(stretch, cut) {
+      is_visible_with_all_properties(map, source.feature, zoom, stretch)
+    }
   }
 }
 
@@ -189,11 +199,7 @@ pub proof fn a_feature_is_held_back_until_its_first_zoom(
   claim if zoom < source.first_zoom { not is_there }
   claim if zoom >= source.first_zoom { is_there == reaches(source.feature, settings, zoom, cell) }
 
-  prove every piece in pieces_at(source, zoom, settings) {
-    if piece.run.has(cell) {
-      shows_or_lists(map, source.part(zoom, piece.shape), zoom, cell)
-    }
-  }
+  every_piece_is_in_its_tiles(map, sources, settings, source, zoom)
 }
 
 // Whatever the rules, a tile of the deepest zoom is thinned from the same parts: those of every
