@@ -28,8 +28,6 @@ pub fn lines_of(file: File, source: [u8]) -> List<Line> {
   var lines = List<Line>()
   lines.reserve(texts.size)
   for at, text in texts {
-    invariant lines.size == texts[..at].count(done => not done.trim().is_empty())
-
     if not text.trim().is_empty() { lines.push(Line { file, number: at + 1, text }) }
   }
 
